@@ -1,0 +1,36 @@
+// The routes by which administrators enroll hosts, and manage their agents' keys.
+import error
+import json { Json }
+import server/account
+import server/api_keys
+import server/http { Request, Response, SignedIn }
+import server/members
+import server/verbs { Verbs }
+import ./state { database, Enrollment, HostName }
+
+pub fn add_routes(edit router: http.Router<Text>) {
+  router.with(members.slow, group => { group.write("POST /hosts", enroll) })
+}
+
+// A key outlasts the session that made it, so an older session has to send the password again.
+const password_grace = 10m
+
+data NewHost is Json { name: HostName, password: account.Password? = none }
+
+// Each host is a team of its own in server/api_keys, which adds the key to the response.
+fn enroll(caller: SignedIn<Text>, request: Request, new: NewHost) -> Response {
+  api_keys.create(
+    request,
+    caller,
+    new.password,
+    "agent",
+    database,
+    password_grace,
+    (state, tx, _) => {
+      if state.hosts.has(new.name) { fail error.conflict(code: "already_enrolled") }
+      state.hosts.insert(new.name, Enrollment { at: tx.now })
+      http.json(201, json.object().put("name", new.name).finish())
+    },
+    rights: :team(new.name),
+  )
+}
