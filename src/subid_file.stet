@@ -1,0 +1,89 @@
+// Reads and writes a subuid or subgid file, whose lines are name:start:count.
+import ./ranges { Count, Id, Range, id_limit }
+
+pub type UserName = Text
+  where is_user_name(it), "can't be empty, or have a colon, a space or a control character"
+
+pub fn is_user_name(name: Str) -> Bool {
+  not name.is_empty() and name.bytes.all(byte => byte > ' ' and byte != ':' and byte != 0x7f)
+}
+
+pub data Entry { user: Text, range: Range }
+
+pub table Fault | reason: Str {
+  fields        | "isn't three fields separated by colons"
+  name          | "the name is empty, or has a space or a control character"
+  start         | "the start isn't a plain decimal number from 0 to 4294967294"
+  count         | "the count isn't a plain decimal number from 1 to 4294967295"
+  too_high      | "the range goes past the highest id, 4294967294"
+  dos_break     | "ends with a carriage return"
+}
+
+// A remark is a blank line, or one that starts with #.
+pub type Meaning = entry(Entry) | remark | malformed(Fault)
+
+// A line keeps its text, so that writing it can't change it.
+pub data Line { text: Text, meaning: Meaning }
+
+// A file that ends with a line break has an empty last line here, and so does an empty file.
+pub fn parse(file: Str) -> List<Line> {
+  claim result.map(line => line.text).join("\n") == file
+
+  texts = file.split('\n').list()
+  lines = texts.map(text => Line { text, meaning: meaning_of(text) })
+  prove lines.map(line => line.text) == texts
+  lines
+}
+
+pub fn write(lines: [Line]) -> Text { lines.map(line => line.text).join("\n") }
+
+pub proof fn writes_back_the_same(file: Str) { claim write(parse(file)) == file }
+
+fn meaning_of(line: Str) -> Meaning {
+  if line.is_blank() or line.starts_with("#") { return :remark }
+  if line.ends_with("\r") { return :malformed(:dos_break) }
+
+  [user, start_field, count_field] = line.split(':').list() else return :malformed(:fields)
+  if not is_user_name(user) { return :malformed(:name) }
+  start = start_in(start_field) else return :malformed(:start)
+  count = count_in(count_field) else return :malformed(:count)
+  if start + count > id_limit { return :malformed(:too_high) }
+  :entry(Entry { user, range: Range { start, count } })
+}
+
+fn start_in(field: Str) -> Id? { Id.of(try plain_number(field)) }
+fn count_in(field: Str) -> Count? { Count.of(try plain_number(field)) }
+
+// A leading zero is refused, since shadow's tools read that as octal and others as decimal.
+fn plain_number(field: Str) -> Int? {
+  if field.size > 1 and field.starts_with("0") { return none }
+  field.parse_digits(10)
+}
+
+pub fn Entry.line(self) -> Line {
+  Line { text: "{@user}:{@range.text()}", meaning: :entry(self) }
+}
+
+// Lines are numbered from 1.
+pub data BadLine { number: Int, text: Text, fault: Fault }
+
+pub fn bad_lines(lines: [Line]) -> List<BadLine> {
+  claim every index, line in lines {
+    if line.meaning is :malformed(fault) {
+      any bad in result {
+        bad.number == index + 1 and bad.text == line.text and bad.fault == fault
+      }
+    }
+  }
+
+  claim result.size == lines.count(line => line.meaning is :malformed(_))
+
+  var found = List<BadLine>()
+  for index, line in lines {
+    if line.meaning is :malformed(fault) {
+      found.push(BadLine { number: index + 1, text: line.text, fault })
+    }
+  }
+
+  found
+}
