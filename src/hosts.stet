@@ -6,9 +6,11 @@ import server/api_keys
 import server/http { Request, Response, SignedIn }
 import server/members
 import server/verbs { Verbs }
+import ./reports { Report }
 import ./state { database, Enrollment, HostName }
 
 pub fn add_routes(edit router: http.Router<Text>) {
+  router.read("GET /hosts/:name", show)
   router.with(members.slow, group => { group.write("POST /hosts", enroll) })
 }
 
@@ -26,11 +28,22 @@ fn enroll(caller: SignedIn<Text>, request: Request, new: NewHost) -> Response {
     "agent",
     database,
     password_grace,
-    (state, tx, _) => {
+    (state, _, key) => {
       if state.hosts.has(new.name) { fail error.conflict(code: "already_enrolled") }
-      state.hosts.insert(new.name, Enrollment { at: tx.now })
+      state.hosts.insert(new.name, Enrollment { key_id: key.id })
       http.json(201, json.object().put("name", new.name).finish())
     },
     rights: :team(new.name),
   )
+}
+
+data HostResponse { name: Text, reported_at: Moment?, report: Report? }
+HostResponse is Json { writes_null = true }
+
+fn show(_: SignedIn<Text>, request: Request, name: Str) -> HostResponse {
+  database.read(request, state => {
+    _ = error.found(state.hosts.get(name))
+    received = state.reports.get(name)
+    HostResponse { name, reported_at: received?.at, report: received?.report }
+  })
 }

@@ -1,6 +1,9 @@
 // These tests run the real server on a simulated network, disk and clock.
 import json
-import server/scenarios { TestClient, anonymous, as_user, day, kill, start, wait }
+import tasks
+import server/scenarios { Reply, TestClient, anonymous, as_user, day, kill, start, wait }
+import ./ranges { Id }
+import ./reports { Report, VolumeName }
 
 fn with_server(scene: fn()) {
   scenarios.run(main, settings: ["ADMIN_NAME=boss", "ADMIN_PASSWORD=boss password"], scene)
@@ -15,6 +18,14 @@ fn log_in(name: Str) -> TestClient {
 fn enroll(admin: TestClient, host: Str) -> TestClient {
   key = admin.post("/hosts", json.object().put("name", host).finish()).text_at("key")
   as_user(host).with_header("authorization", "Bearer {key}")
+}
+
+fn report_json(subuid: Str, volumes: List<VolumeName> = [], uids: List<Id> = []) -> Text {
+  json.encode(Report { subuid, subgid: "", volumes, uids, gids: [] })
+}
+
+fn report(agent: TestClient, subuid: Str, volumes: List<VolumeName> = [], uids: List<Id> = []) {
+  expect agent.put("/report", report_json(subuid, volumes, uids)).status() == 200
 }
 
 test "an administrator enrolls a host once, and it outlasts a crash" with scenarios {
@@ -36,5 +47,68 @@ test "an old session needs the password to make a key" with scenarios {
     wait(day)
     expect boss.post("/hosts", `{"name":"node1"}`).status() == 403
     expect boss.post("/hosts", `{"name":"node1","password":"boss password"}`).status() == 201
+  })
+}
+
+test "a report is kept as it was sent, and its malformed lines come back numbered" with scenarios {
+  with_server(() => {
+    boss = log_in("boss")
+    (agent, _) = (enroll(boss, "node1"), enroll(boss, "node2"))
+    sent = Report {
+      subuid: "ann:1:1\n\nbo:1\n",
+      subgid: "cy:1:1\r\n",
+      volumes: ["v"],
+      uids: [2, 1],
+      gids: [],
+    }
+
+    receipt = agent.put("/report", json.encode(sent))
+    expect receipt.text_at("host") == "node1" and receipt.int_at("malformed.size") == 2
+    expect receipt.json_at("malformed.0")
+      == `{"file":"subuid","line":3,"text":"bo:1","reason":"isn't three fields separated by colons"}`
+    expect receipt.text_at("malformed.1.file") == "subgid"
+      and receipt.int_at("malformed.1.line") == 1
+
+    expect boss.get("/hosts/node1").json_at("report") == json.encode(sent)
+    expect boss.get("/hosts/node2").json_at("report") == "null"
+    expect boss.get("/hosts/node3").status() == 404
+    expect boss.put("/report", json.encode(sent)).status() == 401
+  })
+}
+
+test "a report that's incomplete or out of range is refused, and the last one stays"
+    with scenarios {
+  with_server(() => {
+    boss = log_in("boss")
+    agent = enroll(boss, "node1")
+    report(agent, "ann:1:1")
+    good = report_json("")
+    for bad in [
+      good.replace(`"uids":[],`, ""),
+      good.replace(`"uids":[]`, `"uids":null`),
+      good.replace(`"uids":[]`, `"uids":[-1]`),
+      good.replace(`"gids":[]`, `"gids":[4294967295]`),
+      good.replace(`"volumes":[]`, `"volumes":[""]`),
+      good.replace(`"subgid"`, `"host":"node2","subgid"`),
+    ] {
+      expect agent.put("/report", bad).status() == 400
+    }
+
+    expect boss.get("/hosts/node1").text_at("report.subuid") == "ann:1:1"
+  })
+}
+
+test "whatever fails while agents report at once, an acknowledged report is kept" with scenarios {
+  with_server(() => {
+    boss = log_in("boss")
+    fleet = List.filled_by(3, i => enroll(boss, "node{i}"))
+    for agent in fleet { report(agent, "old") }
+    replies =
+      simulate(() => tasks.map_index(3, i => fleet[i].put("/report", report_json("new{i}"))))
+
+    for i, reply in replies {
+      saved = boss.get("/hosts/node{i}").text_at("report.subuid")
+      expect saved == "new{i}" or (saved == "old" and reply.end is not :status(200))
+    }
   })
 }

@@ -1,6 +1,7 @@
 // The stored data, and the rules that it follows.
 import server/saved_state { Tx }
 import server/store
+import ./reports { Report }
 
 const host_letters = ascii_set_where(c => c is 'a'..='z' | '0'..='9' | '.' | '-' | '_')
 
@@ -13,9 +14,16 @@ fn is_host_name(name: Str) -> Bool {
   1 <= name.size <= 253 and name.skip(0, host_letters) == name.size and not name.starts_with(".")
 }
 
-pub data Enrollment { at: Moment }
+pub data Enrollment { key_id: Text }
 
-pub type State { pub hosts: store.Table<Text, Enrollment> = store.Table() }
+pub data Received { at: Moment, report: Report }
+
+// Both tables are keyed by the host's name. Only a host's latest report is kept.
+pub type State {
+  pub hosts: store.Table<Text, Enrollment> = store.Table(),
+  pub reports: store.Table<Text, Received> = store.Table(),
+}
+
 pub State is store.Tables
 
 pub const database = saved_state.Database<State>.new()
@@ -23,5 +31,18 @@ pub const database = saved_state.Database<State>.new()
 pub State is saved_state.Stored {
   keeps_members = true
 
-  fn rules(_before: State, _after: State, edit _tx: Tx) {}
+  fn rules(before: State, after: State, edit tx: Tx) {
+    State { hosts, reports } = after
+
+    by_own_agent = reports.all_changes(before.reports, (name, _, new) => match hosts.get(name) {
+      some(host) => tx.user_id == "key:{host.key_id}"
+      none => new is none
+    })
+
+    tx.guard_rule("only a host's own key changes its report", by_own_agent)
+
+    none_left =
+      hosts.all_changes(before.hosts, (name, _, _) => hosts.has(name) or not reports.has(name))
+    tx.guard_rule("a host that's removed leaves no report", none_left)
+  }
 }

@@ -1,0 +1,34 @@
+// The one route that a host's agent may call.
+import error
+import json { Json }
+import server/api_keys
+import server/http { Request, Response, SignedIn }
+import server/verbs { Verbs }
+import ./reports { FileKind, Report }
+import ./state { database, Received }
+import ./subid_file
+
+pub fn add_routes(edit router: http.Router<Text>) {
+  options = http.Options { caller_kinds: ["team_key"], max_body: 8 << 20, cpu: 2s }
+  router.with(options, group => group.write("PUT /report", receive))
+}
+
+data Malformed is Json { file: FileKind, line: Int, text: Text, reason: Text }
+data Receipt is Json { host: Text, malformed: List<Malformed> }
+
+// The key says which host this is. A file with malformed lines is saved as it is.
+fn receive(caller: SignedIn<Text>, request: Request, report: Report) -> Response {
+  malformed = request.compute(() => malformed_lines(report))
+  database.write(request, caller, (state, tx) => {
+    host = api_keys.team_of(tx.members, caller) else fail error.forbidden()
+    state.reports.put(host, Received { at: tx.now, report })
+    http.json_of(200, Receipt { host, malformed })
+  })
+}
+
+fn malformed_lines(report: Report) -> List<Malformed> {
+  FileKind.all.flat_map(file => {
+    subid_file.bad_lines(subid_file.parse(report.file(file)))
+      .map(bad => Malformed { file, line: bad.number, text: bad.text, reason: bad.fault.reason })
+  })
+}
