@@ -112,3 +112,35 @@ test "whatever fails while agents report at once, an acknowledged report is kept
     }
   })
 }
+
+test "a new key ends the old one, and keeps the host's report" with scenarios {
+  with_server(() => {
+    boss = log_in("boss")
+    agent = enroll(boss, "node1")
+    report(agent, "ann:1:1")
+    key = boss.post("/hosts/node1/key", "").text_at("key")
+    expect agent.put("/report", report_json("")).status() == 401
+    expect boss.get("/hosts/node1").text_at("report.subuid") == "ann:1:1"
+    report(as_user("rebuilt").with_header("authorization", "Bearer {key}"), "")
+    expect boss.post("/hosts/node2/key", "").status() == 404
+  })
+}
+
+test "a host that's removed as it reports leaves neither a report nor a key" with scenarios {
+  with_server(() => {
+    boss = log_in("boss")
+    agent = enroll(boss, "node1")
+    (_, removed) = simulate(
+      only: [],
+      () => tasks.all(
+        () => agent.put("/report", report_json("ann:1:1")),
+        () => boss.delete("/hosts/node1"),
+      ),
+    )
+    expect removed.status() == 204 and boss.get("/hosts").int_at("hosts.size") == 0
+
+    _ = enroll(boss, "node1")
+    expect agent.put("/report", report_json("")).status() == 401
+    expect boss.get("/hosts").json_at("hosts") == `[{"name":"node1","reported_at":null}]`
+  })
+}
