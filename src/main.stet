@@ -10,12 +10,14 @@ import server/members
 import server/saved_state
 import ./accounts
 import ./agents
+import ./homes
 import ./hosts
 import ./state { database }
 
 fn add_routes(edit router: http.Router<Text>) {
   accounts.add_routes(edit router)
   agents.add_routes(edit router)
+  homes.add_routes(edit router)
   hosts.add_routes(edit router)
   router.health("/healthz", () => true)
 }

@@ -28,6 +28,10 @@ fn report(agent: TestClient, subuid: Str, volumes: List<VolumeName> = [], uids: 
   expect agent.put("/report", report_json(subuid, volumes, uids)).status() == 200
 }
 
+fn set_home(admin: TestClient, user: Str, volume: Str) {
+  expect admin.put("/homes/{user}", json.object().put("volume", volume).finish()).status() == 200
+}
+
 test "an administrator enrolls a host once, and it outlasts a crash" with scenarios {
   with_server(() => {
     boss = log_in("boss")
@@ -142,5 +146,19 @@ test "a host that's removed as it reports leaves neither a report nor a key" wit
     _ = enroll(boss, "node1")
     expect agent.put("/report", report_json("")).status() == 401
     expect boss.get("/hosts").json_at("hosts") == `[{"name":"node1","reported_at":null}]`
+  })
+}
+
+test "a home is recorded, moved and forgotten" with scenarios {
+  with_server(() => {
+    boss = log_in("boss")
+    set_home(boss, "ann", "nfs1")
+    set_home(boss, "ann", "filer:/home")
+    expect boss.get("/homes").json_at("homes") == `[{"user":"ann","volume":"filer:/home"}]`
+    expect boss.put("/homes/a:b", `{"volume":"v"}`).status() == 404
+    expect boss.put("/homes/bo", `{"volume":""}`).status() == 400
+    expect boss.delete("/homes/ann").status() == 204
+    expect boss.delete("/homes/ann").status() == 404
+    expect boss.get("/homes").int_at("homes.size") == 0
   })
 }

@@ -1,7 +1,7 @@
 // The stored data, and the rules that it follows.
 import server/saved_state { Tx }
 import server/store
-import ./reports { Report }
+import ./reports { Report, VolumeName }
 
 const host_letters = ascii_set_where(c => c is 'a'..='z' | '0'..='9' | '.' | '-' | '_')
 
@@ -18,10 +18,14 @@ pub data Enrollment { key_id: Text }
 
 pub data Received { at: Moment, report: Report }
 
-// Both tables are keyed by the host's name. Only a host's latest report is kept.
+pub data Home { volume: VolumeName }
+
+// Homes are keyed by the user's name, and the others by the host's. Only a host's latest report is
+// kept.
 pub type State {
   pub hosts: store.Table<Text, Enrollment> = store.Table(),
   pub reports: store.Table<Text, Received> = store.Table(),
+  pub homes: store.Table<Text, Home> = store.Table(),
 }
 
 pub State is store.Tables
@@ -32,7 +36,7 @@ pub State is saved_state.Stored {
   keeps_members = true
 
   fn rules(before: State, after: State, edit tx: Tx) {
-    State { hosts, reports } = after
+    State { hosts, reports, homes: _ } = after
 
     by_own_agent = reports.all_changes(before.reports, (name, _, new) => match hosts.get(name) {
       some(host) => tx.user_id == "key:{host.key_id}"

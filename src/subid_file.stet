@@ -1,18 +1,18 @@
 // Reads and writes a subuid or subgid file, whose lines are name:start:count.
 import ./ranges { Count, Id, Range, id_limit }
 
-pub type UserName = Text
-  where is_user_name(it), "can't be empty, or have a colon, a space or a control character"
+// Linux allows a login name 256 bytes, with its terminator.
+pub type UserName = Text where is_user_name(it)
 
 pub fn is_user_name(name: Str) -> Bool {
-  not name.is_empty() and name.bytes.all(byte => byte > ' ' and byte != ':' and byte != 0x7f)
+  1 <= name.size <= 255 and name.bytes.all(byte => byte > ' ' and byte != ':' and byte != 0x7f)
 }
 
 pub data Entry { user: Text, range: Range }
 
 pub table Fault | reason: Str {
   fields        | "isn't three fields separated by colons"
-  name          | "the name is empty, or has a space or a control character"
+  name          | "the name is empty or too long, or has a space or a control character"
   start         | "the start isn't a plain decimal number from 0 to 4294967294"
   count         | "the count isn't a plain decimal number from 1 to 4294967295"
   too_high      | "the range goes past the highest id, 4294967294"

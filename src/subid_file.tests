@@ -37,3 +37,8 @@ test "malformed lines are numbered as an editor numbers them" {
     BadLine { number: 5, text: "cy:x:1", fault: :start },
   ]
 }
+
+test "a name has at most 255 bytes" {
+  expect meaning_of("{"a".repeat(255)}:1:1") is :entry(_)
+  expect meaning_of("{"a".repeat(256)}:1:1") == :malformed(:name)
+}
