@@ -1,14 +1,25 @@
-// Administrators' accounts. Nobody can sign up, so every member is an administrator.
-import server/http { Anyone, NoLimit, Request, Response, SignedIn }
+// Administrators' accounts. Nobody can sign up, so every member is an administrator. The one from
+// the settings is also staff, and adds and removes the others.
+import json { Json }
+import server/account
+import server/http { Anyone, NoLimit, Request, Response, SignedIn, Staff }
 import server/members
 import server/verbs { Verbs }
 import ./state { database }
 
+pub const staff_role = 1
+
 pub fn add_routes(edit router: http.Router<Text>) {
   router.write("POST /logout", log_out)
+  router.read("GET /admins", list)
+  router.write("DELETE /admins/:id", remove)
 
   // These hash a password, so they get a longer time limit.
-  router.with(members.slow, group => { group.write("POST /login", log_in) })
+  router.with(members.slow, group => {
+    group.write("POST /login", log_in)
+    group.write("POST /password", change_password)
+    group.write("POST /admins", add)
+  })
 }
 
 // server/members limits the rate of logins itself.
@@ -18,4 +29,44 @@ fn log_in(_: Anyone<NoLimit>, request: Request) -> Response {
 
 fn log_out(caller: SignedIn<Text>, request: Request) -> Response {
   members.log_out(request, caller, database)
+}
+
+data PasswordChange is Json { password: account.Password, new_password: account.Password }
+
+fn change_password(caller: SignedIn<Text>, request: Request, change: PasswordChange) -> Response {
+  members.new_password(
+    request,
+    caller,
+    change.password,
+    change.new_password,
+    database,
+    (_, member) => { member.to_response() },
+  )
+}
+
+data NewAdmin is Json { name: Text, password: Text }
+data Admin is Json { id: Text, name: Text }
+data AdminList is Json { admins: List<Admin> }
+
+fn add(caller: Staff<Text>, request: Request, new: NewAdmin) -> Response {
+  hash = members.hash_password(new.password, database)
+  database.write(request, caller, (_, tx) => {
+    member = members.add_account(edit tx, new.name, hash, database)
+    http.json_of(201, Admin { id: member.id, name: member.name })
+  })
+}
+
+fn list(_: Staff<Text>) -> AdminList {
+  AdminList {
+    admins: database.members()
+      .list().items
+      .map(member => Admin { id: member.id, name: member.name }),
+  }
+}
+
+fn remove(caller: Staff<Text>, request: Request, id: Str) -> Response {
+  database.write(request, caller, (_, tx) => {
+    members.remove_account(edit tx, id, members.as_staff(caller), database)
+    http.empty(204)
+  })
 }

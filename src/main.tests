@@ -162,3 +162,26 @@ test "a home is recorded, moved and forgotten" with scenarios {
     expect boss.get("/homes").int_at("homes.size") == 0
   })
 }
+
+test "the first administrator adds and removes the others" with scenarios {
+  with_server(() => {
+    boss = log_in("boss")
+    id = boss.post("/admins", `{"name":"ida","password":"a first password"}`).text_at("id")
+    first = as_user("ida")
+      .with_login(anonymous().post("/login", `{"name":"ida","password":"a first password"}`))
+    expect first.post("/password", `{"password":"a first password","new_password":"ida password"}`)
+        .status()
+      == 200
+    expect first.get("/hosts").status() == 401
+
+    ida = log_in("ida")
+    agent = enroll(ida, "node1")
+    expect ida.post("/admins", `{"name":"jo","password":"a first password"}`).status() == 403
+    expect ida.delete("/admins/{id}").status() == 403
+    expect boss.get("/admins").int_at("admins.size") == 2
+
+    expect boss.delete("/admins/{id}").status() == 204
+    expect ida.get("/hosts").status() == 401
+    report(agent, "ann:1:1")  // The key is the host's, so it outlasts whoever made it.
+  })
+}
