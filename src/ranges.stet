@@ -14,3 +14,5 @@ pub Range is Json, Ordered
 pub fn Range.end(self) -> Int { @start + @count }
 
 pub fn Range.text(self) -> Text { "{@start}:{@count}" }
+
+pub fn Range.overlaps(self, other: Range) -> Bool { @start < other.end() and other.start < @end() }

@@ -1,0 +1,128 @@
+// Finds what's wrong with the files as they stand.
+import json { Json }
+import ./fleet { Account, Fleet, Host }
+import ./ranges { Range }
+import ./subid_file { BadLine, Entry }
+
+pub type Kind = malformed | overlap | mismatch | missing
+pub Kind is Json
+
+// `user` is none for a malformed line that doesn't begin with a name, and `line` is none for a
+// range that's missing.
+pub data Conflict { user: Text?, host: Text, kind: Kind, line: Int?, detail: Text }
+
+pub fn find(fleet: Fleet) -> List<Conflict> {
+  var found = fleet.hosts.flat_map(host => within_host(host))
+  for account in fleet.accounts() {
+    if account.hosts.size > 1 { found.append(between_hosts(fleet.hosts, account)) }
+  }
+
+  found
+}
+
+data Numbered { line: Int, entry: Entry }
+
+fn within_host(host: Host) -> List<Conflict> {
+  lines = subid_file.parse(host.file)
+  var entries = List<Numbered>()
+  for index, line in lines {
+    if line.meaning is :entry(entry) { entries.push(Numbered { line: index + 1, entry }) }
+  }
+
+  subid_file.bad_lines(lines).map(bad => malformed(host, bad)) + overlaps(host, entries)
+}
+
+fn malformed(host: Host, bad: BadLine) -> Conflict {
+  (before_colon, rest) = bad.text.cut(':')
+  name = before_colon.trim()
+  Conflict {
+    user: if rest is not none and subid_file.is_user_name(name) { name } else { none },
+    host: host.name,
+    kind: :malformed,
+    line: bad.number,
+    detail: "{bad.fault.reason}: {bad.text}",
+  }
+}
+
+// A line gets one conflict however many others it overlaps, or a thousand copies of one range
+// would make a million.
+fn overlaps(host: Host, take entries: List<Numbered>) -> List<Conflict> {
+  entries.sort_by_int(numbered => numbered.entry.range.start)
+  var found = List<Conflict>(), furthest = 0  // Of the entries so far, the one that ends last.
+  for index, numbered in entries {
+    range = numbered.entry.range
+    if index > 0 and entries[furthest].entry.range.overlaps(range) {
+      found.push(overlap(host, numbered, entries[furthest]))
+    } else if entries.get(index + 1) is some(next) and next.entry.range.overlaps(range) {
+      found.push(overlap(host, numbered, next))
+    }
+
+    if range.end() > entries[furthest].entry.range.end() { furthest = index }
+  }
+
+  found
+}
+
+fn overlap(host: Host, own: Numbered, other: Numbered) -> Conflict {
+  Conflict {
+    user: own.entry.user,
+    host: host.name,
+    kind: :overlap,
+    line: own.line,
+    detail: "{own.entry.range.text()} overlaps {other.entry.line().text} on line {other.line}",
+  }
+}
+
+// What one host gives a user, and the first line that does.
+data Grant { host: Size, line: Int, ranges: List<Range> }
+
+// Blames the hosts that differ from the most common ranges, or every host if there's a tie.
+fn between_hosts(hosts: [Host], account: Account) -> List<Conflict> {
+  grants = account.holdings.chunks_by(holding => holding.host).map(run => {
+    Grant {
+      host: run[0].host,
+      line: run[0].line,
+      ranges: run.map(holding => holding.range).sorted(),
+    }
+  })
+
+  camps = grants.group_by(grant => grant.ranges).values().sorted_by(camp => -camp.size)
+  usual = camps[0][0]
+  is_tied = camps.size > 1 and camps[1].size == camps[0].size
+
+  var found = List<Conflict>()
+  for rank, camp in camps {
+    if rank == 0 and not is_tied { continue }
+    other = if rank == 0 { camps[1][0] } else { usual }
+    for grant in camp {
+      found.push(Conflict {
+        user: account.user,
+        host: hosts[grant.host].name,
+        kind: :mismatch,
+        line: grant.line,
+        detail: "has {grant.text()}, but {hosts[other.host].name} has {other.text()}",
+      })
+    }
+  }
+
+  granting = Set.of(grants.map(grant => grant.host))
+  for host in account.hosts.filter(host => not granting.has(host)) {
+    found.push(Conflict {
+      user: account.user,
+      host: hosts[host].name,
+      kind: :missing,
+      line: none,
+      detail: "has no range, but {hosts[usual.host].name} has {usual.text()}",
+    })
+  }
+
+  found
+}
+
+const most_ranges_shown = 10
+
+fn Grant.text(self) -> Text {
+  shown = @ranges.first_items(most_ranges_shown).map(range => range.text()).join(" and ")
+  hidden = @ranges.size - most_ranges_shown
+  if hidden > 0 { "{shown} and {hidden} more" } else { shown }
+}

@@ -1,0 +1,56 @@
+// The fleet as it's seen through one kind of file, subuid or subgid.
+import ./ranges { Id, Range }
+import ./subid_file
+
+// `in_use` is the ids that running containers own.
+pub data Host { name: Text, file: Text, in_use: List<Id>, volumes: Set<Text> }
+  where in_use.is_sorted()
+
+// `homes` gives the volume that holds each user's home.
+pub data Fleet { hosts: List<Host>, homes: Map<Text, Text> }
+
+// One line's range. Here and below, a host is its position in `Fleet.hosts`.
+pub data Holding { host: Size, line: Int, range: Range }
+
+// A user on the hosts where their ranges have to be the same. Those are all the hosts that mount
+// their home, or else just one. `hosts` is in order, and `holdings` is in order of host.
+pub data Account { user: Text, hosts: List<Size>, holdings: List<Holding> }
+
+// Every well-formed line is in exactly one account, and every account has a line.
+pub fn Fleet.accounts(self) -> List<Account> {
+  mounters = @mounters()
+  var by_home = Map<Text, Account>(), local = List<Account>()
+  for index, host in @hosts {
+    for user, holdings in take holdings_by_user(host, index) {
+      if @homes.get(user) is some(volume) and host.volumes.has(volume) {
+        hosts = mounters.get(volume) else panic("this host mounts the volume")
+        by_home.get_or_insert_by(user, () => Account { user, hosts, holdings: [] }).holdings.append(holdings)
+      } else {
+        local.push(Account { user, hosts: [index], holdings })
+      }
+    }
+  }
+
+  by_home.values() + local
+}
+
+fn holdings_by_user(host: Host, index: Size) -> Map<Text, List<Holding>> {
+  var found = Map<Text, List<Holding>>()
+  for at, line in subid_file.parse(host.file) {
+    if line.meaning is :entry(entry) {
+      found.get_or_insert(entry.user, []).push(Holding { host: index, line: at + 1, range: entry.range })
+    }
+  }
+
+  found
+}
+
+// The hosts that mount each volume.
+fn Fleet.mounters(self) -> Map<Text, List<Size>> {
+  var found = Map<Text, List<Size>>()
+  for index, host in @hosts {
+    for volume in host.volumes { found.get_or_insert(volume, []).push(index) }
+  }
+
+  found
+}

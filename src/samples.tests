@@ -1,0 +1,36 @@
+// Small fleets for tests. Ann and Bo have their homes on the volume "nfs", and Cy on "lab".
+import random
+import ./fleet { Fleet, Host }
+import ./ranges { Id }
+
+// `lines` has spaces in place of line breaks.
+pub fn host(name: Str, lines: Str, in_use: [Id] = [], volumes: [Text] = ["nfs"]) -> Host {
+  file = lines.words().map(line => "{line}\n").join("")
+  Host { name, file, in_use: in_use.sorted(), volumes: Set.of(volumes) }
+}
+
+pub fn fleet_of(take hosts: List<Host>) -> Fleet {
+  Fleet { hosts, homes: Map.of_pairs([("ann", "nfs"), ("bo", "nfs"), ("cy", "lab")]) }
+}
+
+// Draws a fleet whose ids are so few that ranges often collide. They're between 10 and 70.
+pub fn crowded_fleet(edit rng: random.Rng) -> Fleet {
+  var hosts = List<Host>()
+  for index in 0..1 + rng.below(4) {
+    var lines = ""
+    for user in ["ann", "bo", "cy", "di"] {
+      for _ in 0..[0, 1, 1, 1, 1, 1, 1, 2][rng.below(8)] {
+        start = if rng.below(2) == 0 { 10 + (user[0] - 'a') * 10 } else { 10 + rng.below(50) }
+        lines.add("{user}:{start}:{[8, 8, 10, 1 + rng.below(10)][rng.below(4)]} ")
+      }
+
+      if rng.below(20) == 0 { lines.add("{user}:oops #remark ") }
+    }
+
+    in_use = List.filled_by(rng.below(3), _ => Id(10 + rng.below(60)))
+    volumes: List<Text> = ["nfs", "lab"]
+    hosts.push(host("h{index}", lines, in_use, volumes.filter(_ => rng.below(3) > 0)))
+  }
+
+  fleet_of(hosts)
+}
