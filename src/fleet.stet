@@ -24,7 +24,9 @@ pub fn Fleet.accounts(self) -> List<Account> {
     for user, holdings in take holdings_by_user(host, index) {
       if @homes.get(user) is some(volume) and host.volumes.has(volume) {
         hosts = mounters.get(volume) else panic("this host mounts the volume")
-        by_home.get_or_insert_by(user, () => Account { user, hosts, holdings: [] }).holdings.append(holdings)
+        by_home
+          .get_or_insert_by(user, () => Account { user, hosts, holdings: [] }).holdings
+          .append(holdings)
       } else {
         local.push(Account { user, hosts: [index], holdings })
       }
@@ -38,7 +40,8 @@ fn holdings_by_user(host: Host, index: Size) -> Map<Text, List<Holding>> {
   var found = Map<Text, List<Holding>>()
   for at, line in subid_file.parse(host.file) {
     if line.meaning is :entry(entry) {
-      found.get_or_insert(entry.user, []).push(Holding { host: index, line: at + 1, range: entry.range })
+      found.get_or_insert(entry.user, [])
+        .push(Holding { host: index, line: at + 1, range: entry.range })
     }
   }
 

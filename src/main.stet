@@ -10,15 +10,20 @@ import server/members
 import server/saved_state
 import ./accounts
 import ./agents
+import ./conflict_routes
 import ./homes
 import ./hosts
 import ./state { database }
+
+// For the routes that work through every host's files.
+const whole_fleet = http.Options { time_limit: 120s, cpu: 60s, memory: 2 << 30 }
 
 fn add_routes(edit router: http.Router<Text>) {
   accounts.add_routes(edit router)
   agents.add_routes(edit router)
   homes.add_routes(edit router)
   hosts.add_routes(edit router)
+  router.with(whole_fleet, group => { conflict_routes.add_routes(edit group) })
   router.health("/healthz", () => true)
 }
 

@@ -1,4 +1,5 @@
 // These tests run the real server on a simulated network, disk and clock.
+import csv
 import json
 import tasks
 import server/scenarios { Reply, TestClient, anonymous, as_user, day, kill, start, wait }
@@ -183,5 +184,53 @@ test "the first administrator adds and removes the others" with scenarios {
     expect boss.delete("/admins/{id}").status() == 204
     expect ida.get("/hosts").status() == 401
     report(agent, "ann:1:1")  // The key is the host's, so it outlasts whoever made it.
+  })
+}
+
+test "conflicts are listed by user and host, and can be filtered and paged" with scenarios {
+  with_server(() => {
+    boss = log_in("boss")
+    set_home(boss, "ann", "nfs")
+    report(enroll(boss, "b"), "bo:100000:10\nann:100005:10\n", ["nfs"])
+    rebuilt = Report { subuid: "", subgid: "oops\n", volumes: ["nfs"], uids: [], gids: [] }
+    expect enroll(boss, "a").put("/report", json.encode(rebuilt)).status() == 200
+
+    expect boss.get("/conflicts").json_at("conflicts")
+      == "["
+        + [
+          `{"user":null,"host":"a","file":"subgid","line":1,"kind":"malformed","detail":"isn't three fields separated by colons: oops"}`,
+          `{"user":"ann","host":"a","file":"subuid","line":null,"kind":"missing","detail":"has no range, but b has 100005:10"}`,
+          `{"user":"ann","host":"b","file":"subuid","line":2,"kind":"overlap","detail":"100005:10 overlaps bo:100000:10 on line 1"}`,
+          `{"user":"bo","host":"b","file":"subuid","line":1,"kind":"overlap","detail":"100000:10 overlaps ann:100005:10 on line 2"}`,
+        ].join(",")
+        + "]"
+    expect boss.get("/conflicts?user=ann").int_at("total") == 2
+    expect boss.get("/conflicts?user=ann&host=b").int_at("total") == 1
+
+    page = boss.get("/conflicts?offset=2&limit=1")
+    expect page.int_at("total") == 4 and page.int_at("conflicts.size") == 1
+    expect page.text_at("conflicts.0.kind") == "overlap"
+    expect boss.get("/conflicts?offset=9").int_at("conflicts.size") == 0
+  })
+}
+
+test "the sheet has each conflict, and no cell that would run as a formula" with scenarios {
+  with_server(() => {
+    boss = log_in("boss")
+    report(enroll(boss, "a"), "=cmd():1,\"x\n")
+    report(enroll(boss, "b"), "oops\n")
+    sheet = boss.get("/conflicts.csv?host=a")
+    expect sheet.header("content-disposition").contains("conflicts.csv")
+    expect csv.rows(sheet.body.trim_prefix("\u{feff}"), ',') == [
+      ["user", "host", "file", "line", "kind", "detail"],
+      [
+        "'=cmd()",
+        "a",
+        "subuid",
+        "1",
+        "malformed",
+        "isn't three fields separated by colons: =cmd():1,\"x",
+      ],
+    ]
   })
 }

@@ -28,3 +28,11 @@ pub fn Report.file(self, kind: FileKind) -> Str {
     :subgid => @subgid
   }
 }
+
+// The ids of that file's kind that running containers own.
+pub fn Report.in_use(self, kind: FileKind) -> [Id] {
+  match kind {
+    :subuid => @uids
+    :subgid => @gids
+  }
+}

@@ -1,7 +1,8 @@
 // The stored data, and the rules that it follows.
 import server/saved_state { Tx }
 import server/store
-import ./reports { Report, VolumeName }
+import ./fleet { Fleet, Host }
+import ./reports { FileKind, Report, VolumeName }
 
 const host_letters = ascii_set_where(c => c is 'a'..='z' | '0'..='9' | '.' | '-' | '_')
 
@@ -29,6 +30,23 @@ pub type State {
 }
 
 pub State is store.Tables
+
+// The hosts that have reported, in order of name.
+pub fn State.fleet(self, kind: FileKind) -> Fleet {
+  hosts = @reports.all().map(row => {
+    report = row.value().report
+    Host {
+      name: row.key(),
+      file: report.file(kind),
+      in_use: report.in_use(kind).sorted(),
+      volumes: Set.of(report.volumes.map(volume => Text(volume))),
+    }
+  })
+
+  var homes = Map<Text, Text>()
+  for row in @homes.all() { homes[row.key()] = row.value().volume }
+  Fleet { hosts, homes }
+}
 
 pub const database = saved_state.Database<State>.new()
 
