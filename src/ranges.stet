@@ -16,3 +16,15 @@ pub fn Range.end(self) -> Int { @start + @count }
 pub fn Range.text(self) -> Text { "{@start}:{@count}" }
 
 pub fn Range.overlaps(self, other: Range) -> Bool { @start < other.end() and other.start < @end() }
+
+// Returns the ids that are in the range.
+pub fn Range.select(self, sorted_ids: [Id]) -> [Id] {
+  require sorted_ids.is_sorted()
+  claim every id in sorted_ids {
+    if @start <= id < @start + @count { result.size > 0 and result[0] <= id <= result[result.size - 1] }
+  }
+
+  from = sorted_ids.partition_point(id => id < @start)
+  to = sorted_ids.partition_point(id => id < @end())
+  sorted_ids[from..to]
+}

@@ -87,3 +87,12 @@ pub fn bad_lines(lines: [Line]) -> List<BadLine> {
 
   found
 }
+
+pub fn entries(file: Str) -> List<Entry> {
+  parse(file).filter_map(line => if line.meaning is :entry(entry) { entry } else { none })
+}
+
+// The malformed lines and the remarks, apart from empty ones.
+pub fn other_lines(file: Str) -> List<Text> {
+  parse(file).filter(line => line.meaning is not :entry(_) and not line.text.is_empty()).map(line => line.text)
+}

@@ -1,0 +1,179 @@
+// The rules that a fix has to follow, and the check that every fix passes before it's sent. The
+// check reads the proposed text itself, and takes nothing from the planner on trust.
+import ./fleet { Fleet, Host }
+import ./ranges { Id, Range }
+import ./subid_file { Entry, entries, other_lines }
+
+spec fn has_id(range: Range, id: Int) -> Bool { range.start <= id < range.start + range.count }
+
+spec fn are_apart(a: Range, b: Range) -> Bool {
+  a.start + a.count <= b.start or b.start + b.count <= a.start
+}
+
+// The harm that an overlap does, said without comparing ranges.
+proof fn apart_ranges_share_no_id(a: Range, b: Range, id: Int) {
+  claim if are_apart(a, b) { not (has_id(a, id) and has_id(b, id)) }
+}
+
+pub spec fn none_overlap(lines: [Entry]) -> Bool {
+  every i in 0..lines.size {
+    every j in 0..i { are_apart(lines[j].range, lines[i].range) }
+  }
+}
+
+// `new` is the same user's. If `current` is in use, it's as large, and has each id that's in use.
+spec fn stands_in_for(new: Entry, current: Entry, in_use: [Id]) -> Bool {
+  new.user == current.user and every id in in_use {
+    if has_id(current.range, id) {
+      has_id(new.range, id) and new.range.count >= current.range.count
+    }
+  }
+}
+
+pub spec fn protects_use(before: [Entry], after: [Entry], in_use: [Id]) -> Bool {
+  every current in before {
+    any new in after { stands_in_for(new, current, in_use) }
+  }
+}
+
+pub fn is_safe_on_host(host: Host, file: Str) -> Bool {
+  claim if result { none_overlap(entries(file)) }
+  claim if result { protects_use(entries(host.file), entries(file), host.in_use) }
+  claim if result { other_lines(file) == other_lines(host.file) }
+
+  after = entries(file)
+  has_no_overlap(after)
+    and keeps_use(entries(host.file), after, host.in_use)
+    and other_lines(file) == other_lines(host.file)
+}
+
+fn has_no_overlap(lines: [Entry]) -> Bool {
+  claim if result { none_overlap(lines) }
+
+  spec unsorted = lines.map(entry => entry.range)
+  var sorted = lines.map(entry => entry.range)
+  sorted.sort_by_int(range => range.start)
+  var end = 0
+  for index, range in sorted {
+    invariant every j in 0..index { sorted[j].start + sorted[j].count <= end }
+    invariant every i in 0..index {
+      every j in 0..i { are_apart(sorted[j], sorted[i]) }
+    }
+
+    if range.start < end { return false }
+    end = range.end()
+  }
+
+  proof permutation_all_pairs(sorted, unsorted, (a, b) => are_apart(a, b))
+  true
+}
+
+fn keeps_use(before: [Entry], after: [Entry], in_use: [Id]) -> Bool {
+  require in_use.is_sorted()
+  claim if result { protects_use(before, after, in_use) }
+
+  // These two only say where to look.
+  var by_start = List.filled_by(after.size, index => index), by_user = Map<Str, Int>()
+  by_start.sort_by_int(index => after[index].range.start)
+  for index, entry in after { by_user[entry.user] = index }
+
+  for done, current in before {
+    invariant protects_use(before[..done], after, in_use)
+
+    used = current.range.select(in_use)
+    index = match used.first() {
+      some(id) => by_start.get(by_start.partition_point(at => after[at].range.end() <= id))
+      none => by_user.get(current.user)
+    }
+
+    new = after.get(index else return false) else return false
+    if new.user != current.user { return false }
+    if not used.is_empty() {
+      covers = new.range.start <= used[0] and used[used.size - 1] < new.range.end()
+      if not covers or new.range.count < current.range.count { return false }
+    }
+
+    prove stands_in_for(new, current, in_use)
+  }
+
+  true
+}
+
+// If one host that mounts a user's home gives them a range, so does every other.
+pub spec fn homes_agree(fleet: Fleet, after: [List<Entry>]) -> Bool {
+  after.size == fleet.hosts.size and every i in 0..after.size {
+    every entry in after[i] {
+      every j in 0..after.size {
+        if mounts_home(fleet, i, entry.user) and mounts_home(fleet, j, entry.user) {
+          after[j].has(entry)
+        }
+      }
+    }
+  }
+}
+
+spec fn mounts_home(fleet: Fleet, host: Int, user: Str) -> Bool {
+  0 <= host < fleet.hosts.size
+    and fleet.homes.get(user) is some(volume)
+    and fleet.hosts[host].volumes.has(volume)
+}
+
+// `after` has each host's entries.
+pub fn is_same_where_shared(fleet: Fleet, after: [List<Entry>]) -> Bool {
+  require after.size == fleet.hosts.size
+  claim if result { homes_agree(fleet, after) }
+
+  var granted = Map<Text, Set<Entry>>()  // By the volume that holds the user's home.
+  for index, host in fleet.hosts {
+    invariant every i in 0..index { is_recorded(fleet, i, after[i], granted) }
+
+    for done, entry in after[index] {
+      invariant every i in 0..index { is_recorded(fleet, i, after[i], granted) }
+      invariant is_recorded(fleet, index, after[index][..done], granted)
+
+      if fleet.homes.get(entry.user) is some(volume) and host.volumes.has(volume) {
+        granted.get_or_insert(volume, Set()).add(entry)
+      }
+    }
+  }
+
+  for index, host in fleet.hosts {
+    invariant every j in 0..index { has_all_granted(fleet.hosts[j], after[j], granted) }
+
+    if not grants_all(host, after[index], granted) { return false }
+  }
+
+  true
+}
+
+spec fn is_recorded(
+  fleet: Fleet,
+  host: Int,
+  lines: [Entry],
+  granted: Map<Text, Set<Entry>>,
+) -> Bool {
+  every entry in lines {
+    if mounts_home(fleet, host, entry.user) and fleet.homes.get(entry.user) is some(volume) {
+      granted.get(volume) is some(set) and set.has(entry)
+    }
+  }
+}
+
+spec fn has_all_granted(host: Host, lines: [Entry], granted: Map<Text, Set<Entry>>) -> Bool {
+  every volume in host.volumes {
+    if granted.get(volume) is some(set) {
+      every entry in set { lines.has(entry) }
+    }
+  }
+}
+
+fn grants_all(host: Host, lines: [Entry], granted: Map<Text, Set<Entry>>) -> Bool {
+  claim if result { has_all_granted(host, lines, granted) }
+
+  own = Set.of(lines)
+  for volume in host.volumes {
+    if granted.get(volume) is some(set) and not own.has_all(set) { return false }
+  }
+
+  true
+}

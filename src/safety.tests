@@ -1,0 +1,47 @@
+import ./samples { fleet_of, host }
+
+fn allows(before: Str, in_use: [Id], after: Str) -> Bool {
+  is_safe_on_host(host("a", before, in_use), host("a", after).file)
+}
+
+test "ranges may touch, but not overlap" {
+  expect allows("", [], "bo:20:10 ann:10:10")
+  expect not allows(
+    "",
+    [],
+    each("bo:19:10 ann:10:10", "ann:10:1 ann:10:1", "bo:15:1 cy:50:1 ann:10:10"),
+  )
+}
+
+test "a range in use may slide or grow, but keeps its user, its size and its ids" {
+  expect allows(
+    "ann:10:10",
+    [9, 12, 15, 20],
+    each("ann:10:10", "ann:12:10", "ann:6:10", "ann:0:99"),
+  )
+  expect not allows(
+    "ann:10:10",
+    [12, 15],
+    each("ann:13:10", "ann:5:10", "ann:10:9", "bo:10:10 ann:30:10", ""),
+  )
+}
+
+test "an idle range may move or shrink, but its user keeps one" {
+  expect allows("ann:10:10", [9, 20], "ann:50:5")
+  expect not allows("ann:10:10", [], "bo:10:10")
+}
+
+test "malformed lines and remarks stay" {
+  expect allows("oops #note ann:10:10", [], "oops #note ann:20:10 bo:1:1")
+  expect not allows("oops #note", [], each("oops", "#note", "oops! #note"))
+}
+
+fn agrees(take hosts: List<Host>) -> Bool {
+  is_same_where_shared(fleet_of(hosts), hosts.map(it => entries(it.file)))
+}
+
+test "hosts that mount a home give its user the same ranges" {
+  a = host("a", "ann:10:10 cy:20:10 di:30:10")
+  expect agrees([a, host("b", "di:50:1 ann:10:10"), host("c", "ann:1:1", volumes: ["lab2"])])
+  expect not agrees([a, host("b", each("", "ann:11:10", "ann:10:11", "ann:10:10 ann:50:1"))])
+}
