@@ -10,12 +10,42 @@ pub type Count = Int where 1 <= it <= id_limit
 pub data Range { start: Id, count: Count } where start + count <= id_limit
 pub Range is Json, Ordered
 
+// `end` is one past the last id.
+pub fn between(start: Int, end: Int) -> Range { Range { start, count: end - start } }
+
 // One past the range's last id.
 pub fn Range.end(self) -> Int { @start + @count }
 
 pub fn Range.text(self) -> Text { "{@start}:{@count}" }
 
 pub fn Range.overlaps(self, other: Range) -> Bool { @start < other.end() and other.start < @end() }
+
+pub fn Range.contains(self, other: Range) -> Bool { @start <= other.start and other.end() <= @end() }
+
+// The smallest range that contains them all, or none if there are none.
+pub fn span(all: [Range]) -> Range? {
+  between(try all.map(range => range.start).min(), try all.map(range => range.end()).max())
+}
+
+// Sorts the ranges, and joins those that overlap. Those that only touch stay apart.
+pub fn merged(all: [Range]) -> List<Range> {
+  var joined = List<Range>()
+  for range in all.sorted() {
+    if joined.last() is some(last) and last.overlaps(range) {
+      joined[joined.size - 1] = between(last.start, max(last.end(), range.end()))
+    } else {
+      joined.push(range)
+    }
+  }
+
+  joined
+}
+
+// Returns the position of the first range that overlaps `wanted`. They have to be sorted and apart.
+pub fn find_overlap(sorted: [Range], wanted: Range) -> Int? {
+  at = sorted.partition_point(range => range.end() <= wanted.start)
+  if (try sorted.get(at)).overlaps(wanted) { at } else { none }
+}
 
 // Returns the ids that are in the range.
 pub fn Range.select(self, sorted_ids: [Id]) -> [Id] {

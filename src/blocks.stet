@@ -1,0 +1,93 @@
+// Works out what each user needs from a fix. A block is one range that a fix has to give a user,
+// the same on each of the block's hosts. Most users need one block.
+import ./fleet { Account, Host }
+import ./ranges { Count, Range }
+
+// A range that the user has now, and how many of the block's hosts give it to them.
+pub data Held { range: Range, holders: Int }
+
+// What running containers ask of a block.
+pub data Pin {
+  core: Range,       // From the lowest id in use to the highest.
+  min_count: Count,  // The block has to contain the core, and have at least this many ids.
+  span: Range,       // Contains the whole of each range that's in use.
+  running_on: List<Size>,
+}
+
+// `held` begins with the range that the most hosts give, and in a tie the largest.
+pub data Block { user: Text, hosts: List<Size>, held: List<Held>, pin: Pin? } where held.size > 0
+
+// The size that the block gets if there's room. It keeps one host's slip from shrinking the rest.
+pub fn Block.usual_count(self) -> Count { @held[0].range.count }
+
+pub fn Block.is_on_every_host(self, held: Held) -> Bool { held.holders == @hosts.size }
+
+data Piece { host: Size, range: Range }
+
+pub fn needed_by(account: Account, hosts: [Host]) -> List<Block> {
+  slots = match_up(account)
+  blocks = slots.map(pieces => block_of(account, pieces, hosts))
+
+  // One host may have a single range in use where another has two. Then they can't stay apart.
+  cores = blocks.filter_map(block => block.pin?.core)
+  if ranges.merged(cores).size == cores.size { return blocks }
+  [block_of(account, slots.flat_map(pieces => pieces).sorted_by(piece => piece.host), hosts)]
+}
+
+// Decides which ranges on different hosts are versions of one block. The host with the most ranges
+// sets the pattern. A range joins the one that it overlaps there, or else takes a vacant place.
+fn match_up(account: Account) -> List<List<Piece>> {
+  by_host = account.holdings
+    .chunks_by(holding => holding.host)
+    .map(run => (run[0].host, ranges.merged(run.map(holding => holding.range))))
+  (_, pattern) = by_host.max_by(((_, own)) => own.size) else panic("every account has a line")
+
+  var slots = List.filled(pattern.size, List<Piece>())
+  for (host, own) in by_host {
+    var unmatched = List<Range>()
+    for range in own {
+      match ranges.find_overlap(pattern, range) {
+        some(slot) => slots[slot].push(Piece { host, range })
+        none => unmatched.push(range)
+      }
+    }
+
+    var slot = 0
+    for range in unmatched {
+      while slots[slot].last()?.host == host { slot += 1 }
+      slots[slot].push(Piece { host, range })
+    }
+  }
+
+  slots
+}
+
+// `pieces` is in order of host.
+fn block_of(account: Account, pieces: [Piece], hosts: [Host]) -> Block {
+  var holders = Map<Range, Int>()
+  for piece in pieces { holders.increment(piece.range) }
+  held = holders
+    .map((range, count) => Held { range, holders: count })
+    .sorted_by(it => (-it.holders, -it.range.count, it.range.start))
+  Block { user: account.user, hosts: account.hosts, held, pin: pin_of(pieces, hosts) }
+}
+
+fn pin_of(pieces: [Piece], hosts: [Host]) -> Pin? {
+  var busy = List<Piece>(), used = List<Range>()
+  for piece in pieces {
+    ids = piece.range.select(hosts[piece.host].in_use)
+    if ids.is_empty() { continue }
+    busy.push(piece)
+    used.push(ranges.between(ids[0], ids[ids.size - 1] + 1))
+  }
+
+  core = try ranges.span(used)
+  by_host = busy.chunks_by(piece => piece.host)
+  most_in_use = try by_host.map(run => run.sum(piece => piece.range.count)).max()
+  Pin {
+    core,
+    min_count: max(core.count, most_in_use),
+    span: try ranges.span(busy.map(piece => piece.range)),
+    running_on: by_host.map(run => run[0].host),
+  }
+}
