@@ -1,0 +1,53 @@
+// Rewrites a file to give its users new ranges, and touches no other line.
+import json { Json }
+import ./ranges { Range }
+import ./subid_file { Entry, Line }
+
+// `line` is a number in the old file. A line that's added has no `line` or `from`, and one that's
+// folded into another of its user's has no `to`.
+pub data Change { user: Text, line: Int?, from: Range?, to: Range? }
+pub Change is Json { writes_null = true }
+
+pub data Patch { text: Text, changes: List<Change> }
+
+// `wanted` is all the entries that the file is to have.
+pub fn rewrite(file: Str, wanted: [Entry]) -> Patch {
+  old_lines = subid_file.parse(file)
+  var unwritten = Set.of(wanted), outdated = Set<Int>()
+  for index, line in old_lines {
+    if line.meaning is :entry(entry) and not unwritten.swap_remove(entry) { outdated.add(index) }
+  }
+
+  // Each user's new ranges, last first.
+  var spare = Map<Text, List<Range>>()
+  for entry in reverse wanted {
+    if unwritten.has(entry) { spare.get_or_insert(entry.user, []).push(entry.range) }
+  }
+
+  var lines = List<Line>(), changes = List<Change>()
+  for index, line in old_lines {
+    if outdated.has(index) and line.meaning is :entry(Entry { user, range: from }) {
+      to = spare.get_or_insert(user, []).pop()
+      if to is some(range) { lines.push(Entry { user, range }.line()) }
+      changes.push(Change { user, line: index + 1, from, to })
+    } else {
+      lines.push(line)
+    }
+  }
+
+  for user, left in spare {
+    for range in reverse left {
+      append(edit lines, Entry { user, range }.line())
+      changes.push(Change { user, line: none, from: none, to: range })
+    }
+  }
+
+  Patch { text: subid_file.write(lines), changes }
+}
+
+// Leaves the file ending with a line break.
+fn append(edit lines: List<Line>, take line: Line) {
+  if lines.last() is some(last) and last.text.is_empty() { _ = lines.pop() }
+  lines.push(line)
+  lines.push(Line { text: "", meaning: :remark })
+}
