@@ -57,3 +57,18 @@ fn Fleet.mounters(self) -> Map<Text, List<Size>> {
 
   found
 }
+
+// Labels each host, so that two have the same label if a chain of accounts links them.
+pub fn link_hosts(host_count: Size, accounts: [Account]) -> List<Size> {
+  var labels = List.filled_by(host_count, host => Size(host))
+  for account in accounts {
+    first = labels[account.hosts[0]]
+    others = Set.of(account.hosts.map(host => labels[host]))
+    if others.size == 1 { continue }
+    for edit label in labels {
+      if others.has(label) { label = first }
+    }
+  }
+
+  labels
+}

@@ -1,0 +1,100 @@
+// Proposes a fix for one kind of file. The planner isn't proved, so its answer goes through the
+// proved check in safety.stet.
+import ./blocks { Block }
+import ./fleet { Fleet, link_hosts }
+import ./idle
+import ./patch { Patch }
+import ./pinned { Obstacle, Outcome }
+import ./ranges { Id }
+import ./reserved { Reserved }
+import ./safety { homes_agree, none_overlap, protects_use }
+import ./subid_file { Entry, entries, other_lines }
+
+pub data Refusal { block: Block, obstacle: Obstacle }
+
+// `patches` has an item for each host. It's none if the host is left out, because a block was
+// refused on it or on a host that shared homes link it to.
+pub data Fix { patches: List<Patch?>, refusals: List<Refusal> }
+
+pub fn propose(fleet: Fleet, first_free: Id) -> Fix {
+  claim result.patches.size == fleet.hosts.size
+  claim every index, host in fleet.hosts {
+    if result.patches[index] is some(Patch { text, .. }) {
+      none_overlap(entries(text))
+        and protects_use(entries(host.file), entries(text), host.in_use)
+        and other_lines(text) == other_lines(host.file)
+    }
+  }
+
+  claim homes_agree(fleet, result.patches.map(it => entries_in(it)))
+
+  fix = plan(fleet, first_free)
+  if fix.patches.size != fleet.hosts.size { panic("the plan doesn't list every host") }
+  for index, host in fleet.hosts {
+    if fix.patches[index] is some(it) and not safety.is_safe_on_host(host, it.text) {
+      panic("the plan breaks a rule on a host")
+    }
+  }
+
+  if not safety.is_same_where_shared(fleet, fix.patches.map(it => entries_in(it))) {
+    panic("the plan gives a shared home different ranges")
+  }
+
+  fix
+}
+
+// A host that's left out counts as having no entries. So the rule about homes also says that a fix
+// can't take in just some of the hosts that share a user.
+fn entries_in(proposed: Patch?) -> List<Entry> {
+  if proposed is some(it) { entries(it.text) } else { [] }
+}
+
+fn plan(fleet: Fleet, first_free: Id) -> Fix {
+  accounts = fleet.accounts()
+  barred = reserved.find(fleet.hosts, accounts, first_free)
+  labels = link_hosts(fleet.hosts.size, accounts)
+  var linked = Map<Size, List<Block>>()
+  for account in take accounts {
+    linked.get_or_insert(labels[account.hosts[0]], [])
+      .append(blocks.needed_by(account, fleet.hosts))
+  }
+
+  var wanted = List.filled(fleet.hosts.size, List<Entry>())
+  var refusals = List<Refusal>(), refused_labels = Set<Size>()
+  for label, all in linked {
+    match place(all, barred) {
+      :placed(placed) => for it in placed.sorted_by(it => it.range) {
+        block = all[it.block]
+        for host in block.hosts {
+          wanted[host].push(Entry { user: block.user, range: it.range })
+        }
+      }
+      :stuck(stuck) => {
+        refused_labels.add(label)
+        for it in stuck {
+          refusals.push(Refusal { block: all[it.block], obstacle: it.obstacle })
+        }
+      }
+    }
+  }
+
+  var patches = List<Patch?>()
+  for index, own in take wanted {
+    patches.push(
+      if refused_labels.has(labels[index]) {
+        none
+      } else {
+        patch.rewrite(fleet.hosts[index].file, own)
+      }
+    )
+  }
+
+  Fix { patches, refusals }
+}
+
+fn place(all: [Block], barred: Reserved) -> Outcome {
+  match take pinned.place(all, barred) {
+    :placed(in_use) => idle.place(all, in_use, barred)
+    :stuck(stuck) => :stuck(stuck)
+  }
+}

@@ -1,0 +1,135 @@
+// The models here go id by id, from the words of SPEC.md and NOTES.md.
+import random
+import ./conflicts
+import ./fleet { Host }
+import ./ranges { Range }
+import ./samples { crowded_fleet, fleet_of, host }
+
+fn files_after(take hosts: List<Host>) -> List<Text> {
+  propose(fleet_of(hosts), 10).patches.map(it => it?.text else "left out")
+}
+
+test "a rebuilt host gets its shared users back" {
+  expect files_after([]) == []
+  expect files_after([host("a", "ann:10:10 di:20:10"), host("b", "oops")])
+    == ["ann:10:10\ndi:20:10\n", "oops\nann:10:10\n"]
+}
+
+test "a refusal leaves out the hosts that homes link to it, and no others" {
+  expect files_after([
+    host("stuck", "ann:10:10 di:15:10", [17]),
+    host("apart", "di:10:10 ed:10:10", volumes: []),
+    host("far", "cy:30:10", volumes: ["lab"]),
+    host("near", "", volumes: ["nfs", "lab"]),
+  ]) == ["left out", "di:10:10\ned:20:10\n", "left out", "left out"]
+}
+
+fn ids_of(file: Str, user: Str) -> Set<Int> {
+  var ids = Set<Int>()
+  for entry in entries(file).filter(it => it.user == user) {
+    for id in entry.range.start..entry.range.start + entry.range.count { ids.add(id) }
+  }
+
+  ids
+}
+
+const users: List<Text> = ["ann", "bo", "cy", "di"]
+
+// The hosts where the user's ranges have to be the same as on this one.
+fn peers(fleet: Fleet, of: Host, user: Str) -> List<Host> {
+  volume = fleet.homes.get(user) else return [of]
+  if of.volumes.has(volume) { fleet.hosts.filter(it => it.volumes.has(volume)) } else { [of] }
+}
+
+fn may_have(fleet: Fleet, on: Host, user: Str, id: Int, first_free: Int) -> Bool {
+  if ids_of(on.file, user).has(id) { return true }
+  if id < first_free { return false }
+  if not on.in_use.any(it => it == id) { return true }
+  is_stray = not users.any(it => ids_of(on.file, it).has(id))
+  is_stray and peers(fleet, on, user).any(peer => ids_of(peer.file, user).has(id))
+}
+
+test "a fix ends every conflict, harms no container, and is stable" (seed: u64) {
+  var rng = random.new(seed)
+  before = crowded_fleet(edit rng)
+  first_free = Id(each(0, 10, 25))
+  fix = propose(before, first_free)
+  expect fix.refusals.is_empty() == fix.patches.all(it => it is not none)
+
+  var after = fleet_of([])
+  for index, old_host in before.hosts {
+    text = fix.patches[index]?.text else continue
+    after.hosts.push(Host { ..old_host, file: text })
+    for user in users {
+      (had, has) = (ids_of(old_host.file, user), ids_of(text, user))
+      expect old_host.in_use.all(id => has.has(id) or not had.has(id))
+      expect has.all(id => may_have(before, old_host, user, id, first_free))
+      busy = entries(old_host.file)
+        .filter(it => it.user == user and not it.range.select(old_host.in_use).is_empty())
+      expect has.size >= ids_of(busy.map(it => it.line().text).join("\n"), user).size
+    }
+  }
+
+  expect conflicts.find(after).all(it => it.kind is :malformed)
+  expect propose(after, first_free).patches.all(it => it?.changes == [])
+}
+
+// A user's range in use, with every range that would do in its place.
+data Demand { hosts: List<Text>, options: List<Range> }
+
+fn demand_of(fleet: Fleet, user: Str, hosts: [Host]) -> Demand? {
+  var owned = List<Int>(), size = 0
+  for on in hosts {
+    ids = ids_of(on.file, user)
+    for id in on.in_use.filter(id => ids.has(id)) {
+      owned.push(id)
+      size = max(size, ids.size)
+    }
+  }
+
+  (low, high) = (try owned.min(), try owned.max())
+  count = max(size, high - low + 1)
+  var options = List<Range>()
+  for start in max(high + 1 - count, 0)..=low {
+    ids = List.filled_by(count, offset => start + offset)
+    if hosts.all(on => ids.all(id => may_have(fleet, on, user, id, 10))) {
+      options.push(Range { start, count })
+    }
+  }
+
+  Demand { hosts: hosts.map(on => on.name), options }
+}
+
+fn can_meet(demands: [Demand], chosen: [Range]) -> Bool {
+  next = demands.get(chosen.size) else return true
+  next.options.any(option => {
+    for index, other in chosen {
+      if other.overlaps(option) and demands[index].hosts.any(name => next.hosts.has(name)) {
+        return false
+      }
+    }
+
+    can_meet(demands, chosen + [option])
+  })
+}
+
+test "with one line for each user, a fix is refused only if a full search finds none" (seed: u64) {
+  var rng = random.new(seed)
+  var fleet = crowded_fleet(edit rng)
+  for edit on in fleet.hosts {
+    var seen = Set<Text>()
+    on.file = entries(on.file).filter(it => seen.add(it.user)).map(it => it.line().text).join("\n")
+  }
+
+  var demands = List<Demand>()
+  for on in fleet.hosts {
+    for user in users {
+      hosts = peers(fleet, on, user)
+      if hosts[0].name == on.name and demand_of(fleet, user, hosts) is some(demand) {
+        demands.push(demand)
+      }
+    }
+  }
+
+  expect propose(fleet, 10).refusals.is_empty() == can_meet(demands, [])
+}
