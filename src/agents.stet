@@ -13,12 +13,13 @@ pub fn add_routes(edit router: http.Router<Text>) {
   router.with(options, group => group.write("PUT /report", receive))
 }
 
-data Malformed is Json { file: FileKind, line: Int, text: Text, reason: Text }
+pub data Malformed is Json { file: FileKind, line: Int, text: Text, reason: Text }
 data Receipt is Json { host: Text, malformed: List<Malformed> }
 
 // The key says which host this is. A file with malformed lines is saved as it is.
 fn receive(caller: SignedIn<Text>, request: Request, report: Report) -> Response {
-  malformed = request.compute(() => malformed_lines(report))
+  malformed =
+    request.compute(() => FileKind.all.flat_map(file => malformed_in(file, report.file(file))))
   database.write(request, caller, (state, tx) => {
     host = api_keys.team_of(tx.members, caller) else fail error.forbidden()
     state.reports.put(host, Received { at: tx.now, report })
@@ -26,9 +27,7 @@ fn receive(caller: SignedIn<Text>, request: Request, report: Report) -> Response
   })
 }
 
-fn malformed_lines(report: Report) -> List<Malformed> {
-  FileKind.all.flat_map(file => {
-    subid_file.bad_lines(subid_file.parse(report.file(file)))
-      .map(bad => Malformed { file, line: bad.number, text: bad.text, reason: bad.fault.reason })
-  })
+pub fn malformed_in(file: FileKind, text: Str) -> List<Malformed> {
+  subid_file.bad_lines(subid_file.parse(text))
+    .map(bad => Malformed { file, line: bad.number, text: bad.text, reason: bad.fault.reason })
 }

@@ -11,8 +11,10 @@ import server/saved_state
 import ./accounts
 import ./agents
 import ./conflict_routes
+import ./fix_routes
 import ./homes
 import ./hosts
+import ./ranges { id_limit }
 import ./state { database }
 
 // For the routes that work through every host's files.
@@ -23,7 +25,11 @@ fn add_routes(edit router: http.Router<Text>) {
   agents.add_routes(edit router)
   homes.add_routes(edit router)
   hosts.add_routes(edit router)
-  router.with(whole_fleet, group => { conflict_routes.add_routes(edit group) })
+  router.with(whole_fleet, group => {
+    conflict_routes.add_routes(edit group)
+    fix_routes.add_routes(edit group)
+  })
+
   router.health("/healthz", () => true)
 }
 
@@ -35,11 +41,15 @@ fn main() {
   system.private_file_modes()
   host = settings.host("HOST") else "127.0.0.1"
   port = settings.port("PORT") else 8080
+
+  // The default is that of SUB_UID_MIN and SUB_GID_MIN in login.defs.
+  first_free_id = settings.int("FIRST_FREE_ID", min: 0, max: id_limit - 1) else 100_000
+  policy = fix_routes.Policy { first_free_id }
   http_config = http.Config { max_body: 65_536, staff_role: accounts.staff_role }
 
   // Check the settings first, since opening the data may upgrade it, and that can't be undone.
   http_config.validate(host)
-  with saved_state.Store = database.open() {
+  with saved_state.Store = database.open(), settings.Given = settings.give(policy) {
     members.add_admin_from_env("ADMIN_NAME", "ADMIN_PASSWORD", database, accounts.staff_role)
     cores.each(config.core_count(port), _ => {
       http.serve(

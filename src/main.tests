@@ -234,3 +234,66 @@ test "the sheet has each conflict, and no cell that would run as a formula" with
     ]
   })
 }
+
+test "a fix is asked for, pushed out and reported back, and no conflict is left" with scenarios {
+  with_server(() => {
+    boss = log_in("boss")
+    set_home(boss, "ann", "nfs")
+    (a, b, _) = (enroll(boss, "a"), enroll(boss, "b"), enroll(boss, "new"))
+    report(a, "ann:100000:65536\n", ["nfs"], [100_999])
+    report(b, "bo:100000:65536\ncy:oops\n", ["nfs"])
+
+    fix = boss.get("/fix")
+    expect fix.int_at("files.size") == 1 and fix.text_at("files.0.host") == "b"
+    expect fix.text_at("files.0.file") == "subuid"
+    expect fix.text_at("files.0.text") == "bo:165536:65536\ncy:oops\nann:100000:65536\n"
+    expect fix.json_at("files.0.changes.1")
+      == `{"user":"ann","line":null,"from":null,"to":{"start":100000,"count":65536}}`
+    expect fix.int_at("files.0.malformed.0.line") == 2
+    expect fix.text_at("files.0.replaces_sha256")
+      == "5f891785643983e88e40f6a01353b2d91993c3c33726b482e80db6173a754407"
+    expect fix.json_at("blocked") == "[]" and fix.json_at("unreported") == `["new"]`
+    expect boss.get("/conflicts").int_at("total") == 2
+
+    report(b, fix.text_at("files.0.text"), ["nfs"])
+    expect boss.get("/conflicts").int_at("total") == 1
+    expect boss.get("/conflicts").text_at("conflicts.0.kind") == "malformed"
+    expect boss.get("/fix").int_at("files.size") == 0
+  })
+}
+
+test "containers that block a fix are named, and each file is pinned by its own ids"
+    with scenarios {
+  with_server(() => {
+    boss = log_in("boss")
+    both = "ann:100000:10\nbo:100005:10\n"
+    sent = Report {
+      subuid: both,
+      subgid: both,
+      volumes: [],
+      uids: [100_007, 0],
+      gids: [100_014, 100_011],
+    }
+
+    expect enroll(boss, "a").put("/report", json.encode(sent)).status() == 200
+
+    fix = boss.get("/fix")
+    expect fix.json_at("left_out") == `[{"host":"a","file":"subuid"}]`
+    expect fix.int_at("blocked.size") == 1 and fix.text_at("blocked.0.user") == "ann"
+    expect fix.json_at("blocked.0.running_on") == `["a"]`
+    expect fix.text_at("blocked.0.reason")
+      == "needs at least 10 ids, including id 100007 for running containers, but on a that runs into bo, who has to keep id 100007"
+    expect fix.int_at("files.size") == 1 and fix.text_at("files.0.file") == "subgid"
+    expect fix.text_at("files.0.text") == "ann:100015:10\nbo:100005:10\n"
+  })
+}
+
+test "new ranges start at FIRST_FREE_ID" with scenarios {
+  with_server(() => {
+    boss = log_in("boss")
+    report(enroll(boss, "a"), "ann:100000:10\nbo:100000:10\n")
+    kill()
+    start(["FIRST_FREE_ID=2000000"])
+    expect boss.get("/fix").text_at("files.0.text") == "ann:100000:10\nbo:2000000:10\n"
+  })
+}

@@ -20,7 +20,9 @@ pub fn Range.text(self) -> Text { "{@start}:{@count}" }
 
 pub fn Range.overlaps(self, other: Range) -> Bool { @start < other.end() and other.start < @end() }
 
-pub fn Range.contains(self, other: Range) -> Bool { @start <= other.start and other.end() <= @end() }
+pub fn Range.contains(self, other: Range) -> Bool {
+  @start <= other.start and other.end() <= @end()
+}
 
 // The smallest range that contains them all, or none if there are none.
 pub fn span(all: [Range]) -> Range? {
@@ -51,7 +53,9 @@ pub fn find_overlap(sorted: [Range], wanted: Range) -> Int? {
 pub fn Range.select(self, sorted_ids: [Id]) -> [Id] {
   require sorted_ids.is_sorted()
   claim every id in sorted_ids {
-    if @start <= id < @start + @count { result.size > 0 and result[0] <= id <= result[result.size - 1] }
+    if @start <= id < @start + @count {
+      result.size > 0 and result[0] <= id <= result[result.size - 1]
+    }
   }
 
   from = sorted_ids.partition_point(id => id < @start)

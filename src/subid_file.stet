@@ -94,5 +94,7 @@ pub fn entries(file: Str) -> List<Entry> {
 
 // The malformed lines and the remarks, apart from empty ones.
 pub fn other_lines(file: Str) -> List<Text> {
-  parse(file).filter(line => line.meaning is not :entry(_) and not line.text.is_empty()).map(line => line.text)
+  parse(file)
+    .filter(line => line.meaning is not :entry(_) and not line.text.is_empty())
+    .map(line => line.text)
 }
