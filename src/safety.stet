@@ -11,7 +11,7 @@ spec fn are_apart(a: Range, b: Range) -> Bool {
 }
 
 // The harm that an overlap does, said without comparing ranges.
-proof fn apart_ranges_share_no_id(a: Range, b: Range, id: Int) {
+pub proof fn apart_ranges_share_no_id(a: Range, b: Range, id: Int) {
   claim if are_apart(a, b) { not (has_id(a, id) and has_id(b, id)) }
 }
 
