@@ -2,7 +2,12 @@
 import csv
 import json
 import tasks
-import server/scenarios { Reply, TestClient, anonymous, as_user, day, kill, start, wait }
+import server/access_test { Customer }
+import server/fakes
+import server/request_search
+import server/scenarios {
+  Reply, TestClient, anonymous, as_user, day, kill, power_loss, send_sigterm, start, wait,
+}
 import ./ranges { Id }
 import ./reports { Report, VolumeName }
 
@@ -296,4 +301,77 @@ test "new ranges start at FIRST_FREE_ID" with scenarios {
     start(["FIRST_FREE_ID=2000000"])
     expect boss.get("/fix").text_at("files.0.text") == "ann:100000:10\nbo:2000000:10\n"
   })
+}
+
+// Plays an agent as a bare client on the simulated network, and returns the raw response.
+fn send_raw(key: Str, body: Str, announced_size: Int) -> Text {
+  head = "PUT /report HTTP/1.1\r\nHost: 127.0.0.1\r\nAuthorization: Bearer {key}\r\n"
+    + "Content-Type: application/json\r\nContent-Length: {announced_size}\r\nConnection: close\r\n\r\n"
+  fakes.send_request(8090, head + body, half_close: body.size < announced_size, read_delay_ms: 0).0
+}
+
+test "reports add up across restarts, and one that's cut off changes nothing" with scenarios {
+  with_server(() => {
+    boss = log_in("boss")
+    set_home(boss, "ann", "nfs")
+    keys = List.filled_by(3, i => boss.post("/hosts", "\{\"name\":\"node{i}\"\}").text_at("key"))
+    for i, file in ["ann:100000:10\n", "ann:100000:10\n", "ann:300000:10\n"] {
+      body = report_json(file, ["nfs"])
+      expect send_raw(keys[i], body, body.size).starts_with("HTTP/1.1 200")
+      if i == 0 { send_sigterm() } else { power_loss() }
+      start([])
+    }
+
+    mended = report_json("ann:100000:10\n", ["nfs"])
+    expect not send_raw(keys[2], mended, mended.size + 1).starts_with("HTTP/1.1 200")
+    expect boss.get("/conflicts").int_at("total") == 1
+    expect boss.get("/fix").text_at("files.0.host") == "node2"
+  })
+}
+
+test "neither a stranger nor an agent can use an administrator's route" with scenarios {
+  with_server(() => {
+    boss = log_in("boss")
+    agent = enroll(boss, "a")
+    set_home(boss, "ann", "nfs")
+    for client in [anonymous(), agent] {
+      for path in [
+        "/hosts", "/hosts/a", "/homes", "/conflicts", "/conflicts.csv", "/fix", "/admins",
+      ] {
+        expect client.get(path).status() == 401
+      }
+
+      expect client.post("/hosts/a/key", "").status() == 401
+      expect client.put("/homes/ann", `{"volume":"v"}`).status() == 401
+      expect client.post("/admins", `{"name":"eve","password":"eve password"}`).status() == 401
+      for path in ["/hosts/a", "/homes/ann"] { expect client.delete(path).status() == 401 }
+    }
+
+    expect anonymous().put("/report", report_json("")).status() == 401
+  })
+}
+
+// All administrators share the fleet, so a "customer" here is one of them with a host.
+fn set_up_customer(name: Str) -> Customer {
+  boss = log_in("boss")
+  _ = boss.post(
+    "/admins",
+    json.object().put("name", name).put("password", "{name} password").finish(),
+  )
+  admin = log_in(name)
+  agent = enroll(admin, "{name}-host")
+  set_home(admin, name, "nfs")
+  report(agent, "{name}:100000:10\n{name}x:100005:10\n{name}:oops\n", ["nfs"], [100_001])
+  Customer { people: [boss, admin, agent] }
+}
+
+// This finds each route by itself, including any that's added.
+test "no route shows the fleet to a stranger, or takes a forged key" with scenarios {
+  set_time_limit(5m)
+  access_test.run(with_server, set_up_customer, [:shared("/*")])
+}
+
+test "no sequence of requests breaks a rule or gets a 500" (seed: request_search.Seed)
+    with scenarios {
+  request_search.run(with_server, seed, set_up_customer)
 }
