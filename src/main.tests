@@ -98,6 +98,7 @@ test "a report that's incomplete or out of range is refused, and the last one st
       good.replace(`"uids":[]`, `"uids":null`),
       good.replace(`"uids":[]`, `"uids":[-1]`),
       good.replace(`"gids":[]`, `"gids":[4294967295]`),
+      good.replace(`"subgid":""`, "\"subgid\":\"{"x\\n".repeat(100_001)}\""),
       good.replace(`"volumes":[]`, `"volumes":[""]`),
       good.replace(`"subgid"`, `"host":"node2","subgid"`),
     ] {
@@ -358,6 +359,8 @@ fn set_up_customer(name: Str) -> Customer {
     "/admins",
     json.object().put("name", name).put("password", "{name} password").finish(),
   )
+  change = json.object().put("password", "{name} password").put("new_password", "{name} password")
+  _ = log_in(name).post("/password", change.finish())
   admin = log_in(name)
   agent = enroll(admin, "{name}-host")
   set_home(admin, name, "nfs")

@@ -1,0 +1,128 @@
+// Runs the built server at a large fleet's size, and on the largest report that it takes.
+import exec
+import json { Json }
+import settings
+import web
+
+data Token is Json { token: Text }
+data HostKey is Json { key: Text }
+
+data Report is Json {
+  subuid: Text,
+  subgid: Text,
+  volumes: List<Text>,
+  uids: List<Int>,
+  gids: List<Int>,
+}
+
+data Conflicts is Json { total: Int }
+data NewFile is Json { host: Text, file: Text, text: Text }
+data Fix is Json { files: List<NewFile>, blocked: List<json.RawJson> }
+
+const host_count = 200
+const user_count = 1_000
+const max_lines = 100_000
+
+fn start() -> exec.Child {
+  program = settings.program("PROGRAM") else panic("PROGRAM isn't set")
+  options = exec.Start {
+    output: :pipe,
+    error: :inherit,
+    settings: [
+      exec.EnvVar { name: "ADMIN_NAME", value: "boss" },
+      exec.EnvVar { name: "ADMIN_PASSWORD", value: "boss password" },
+    ],
+    overrides: exec.any_environment(),
+  }
+
+  :started(server) = exec.start(program, options) else panic("the server didn't start")
+  if Exec.stream(server, :output)?.next() is none { panic("the server didn't start") }
+  server
+}
+
+fn client_for(url: Url, token: Str) -> web.Client {
+  web.Client { site: web.site(url), auth: web.bearer_from_secret(copy token, url), timeout: 100s }
+}
+
+fn put(client: web.Client, path: Url, body: Str) {
+  _ = client.request(path, web.Request { method: "PUT", body: :bytes("application/json", body) })
+}
+
+fn enroll(admin: web.Client, url: Url, host: Str) -> web.Client {
+  client_for(url, admin.post_json<HostKey>("/hosts", json.object().put("name", host).finish()).key)
+}
+
+fn report(agent: web.Client, file: Str, volume: Str, ids: [Int]) {
+  put(agent, "/report", json.encode(Report {
+    subuid: file,
+    subgid: file,
+    volumes: [volume],
+    uids: ids,
+    gids: ids,
+  }))
+}
+
+const large_reply = web.Request { max_body: 256 << 20 }
+
+fn ask_for_fix(admin: web.Client) -> Fix {
+  json.decode<Fix>(admin.request("/fix", large_reply).body)
+}
+
+fn start_of(user: Int) -> Int { 100_000 + 65_536 * user }
+
+// The fleet's file, in which one user's range may have been edited into the next user's.
+fn fleet_file(edited: Int?) -> Text {
+  List
+    .filled_by(
+      user_count,
+      user => "u{user}:{start_of(user) + if edited == user { 7 } else { 0 }}:65536\n",
+    )
+    .join("")
+}
+
+fn main() {
+  url = settings.url("URL") else panic("URL isn't set")
+  var server = start()
+  login = json.object().put("name", "boss").put("password", "boss password").finish()
+  admin =
+    client_for(url, web.Client { site: web.site(url) }.post_json<Token>("/login", login).token)
+
+  // Every host has drifted for a different user, and every tenth user has a container running.
+  for user in 0..user_count { put(admin, "/homes/u{user}", `{"volume":"nfs"}`) }
+  in_use = List.filled_by(user_count / 10, tenth => start_of(tenth * 10) + 999)
+  for host in 0..host_count {
+    report(enroll(admin, url, "h{host}"), fleet_file(host), "nfs", in_use)
+  }
+
+  _ = exec.stop(server, :kill, 0s)
+  server = start()
+
+  // Each file has one mismatch, and two lines that overlap.
+  if admin.get_json<Conflicts>("/conflicts").total != host_count * 2 * 3 {
+    panic("wrong conflicts")
+  }
+
+  (fix, mended) = (ask_for_fix(admin), fleet_file(none))
+  if fix.files.size != host_count * 2 or fix.files.any(file => file.text != mended) {
+    panic("the fix doesn't undo the drift")
+  }
+
+  // As many lines as a file may have, each of which overlaps the next.
+  large = enroll(admin, url, "large")
+  lines = List.filled_by(max_lines, user => "local{user}:{100_000 + user * 90}:100\n").join("")
+  ids = List.filled_by(max_lines / 2, half => 100_050 + half * 180)
+  report(large, lines, "scratch", ids)
+  if admin.get_json<Conflicts>("/conflicts?host=large").total != max_lines * 2 {
+    panic("wrong conflicts on the large host")
+  }
+
+  sheet = admin.request("/conflicts.csv?host=large", large_reply)
+  if sheet.body.count(byte => byte == '\n') != max_lines * 2 + 1 { panic("the sheet lacks rows") }
+
+  for file in ask_for_fix(admin).files {
+    if file.host == "large" and file.file == "subuid" { report(large, file.text, "scratch", ids) }
+  }
+
+  if admin.get_json<Conflicts>("/conflicts?host=large").total != 0 { panic("conflicts are left") }
+  if exec.stop(server, :term, 10s) is not :exited(0) { panic("the server didn't stop cleanly") }
+}
