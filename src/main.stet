@@ -45,7 +45,11 @@ fn main() {
   // The default is that of SUB_UID_MIN and SUB_GID_MIN in login.defs.
   first_free_id = settings.int("FIRST_FREE_ID", min: 0, max: id_limit - 1) else 100_000
   policy = fix_routes.Policy { first_free_id }
-  http_config = http.Config { max_body: 65_536, staff_role: accounts.staff_role }
+  http_config = http.Config {
+    max_body: 65_536,
+    staff_role: accounts.staff_role,
+    logged_params: ["name", "user", "id"],
+  }
 
   // Check the settings first, since opening the data may upgrade it, and that can't be undone.
   http_config.validate(host)
