@@ -5,6 +5,9 @@
   user with no recorded home is local to each host.
 - **May a range in use move?** "Never shrink" is read as: its count doesn't go down, and it keeps
   every id that a running container owns. So a fix may slide it, giving up ids that nothing owns.
+- **Should a range grow without limit?** If a shared user has containers running in two distant
+  ranges, the only range that follows the rules spans both, and idle users in between have to move.
+  The fix proposes that. Stopping one host's containers first gives a smaller one.
 - **May a user have several lines in one file?** The system allows it, so it's no conflict unless
   they overlap. A user with a shared home then needs the same set of ranges on each host.
 
@@ -17,3 +20,35 @@
 5. A fix never takes an id from my running container, and never shrinks a range that I'm using.
 6. Only a host's own key can report for it, and only administrators see the fleet.
 7. A report that was acknowledged survives a crash.
+
+## Other rules
+Files and reports
+- A blank line, or one that starts with #, is kept and isn't a conflict.
+- A number is plain decimal, with no sign, space or leading zero, since tools disagree about 010. A
+  count is at least 1, the highest id is 4294967294, and a line that ends in CR is malformed.
+- A name has 1 to 255 bytes, with no space or control character. Names and volumes are compared
+  exactly, so `ann` and her numeric uid are two users.
+- A malformed line grants no range.
+- A report is JSON, so one whose files aren't UTF-8 is refused.
+- The last report to arrive counts, however old it is, until its host is removed.
+- A host's name is in lower case. Its key outlasts the administrator who made it.
+
+Conflicts
+- subuid and subgid are handled apart, and don't have to match each other.
+- A line that overlaps several others is listed once, and names one of them.
+- A mismatch is listed for the hosts that differ from the most common ranges, or for all in a tie.
+- A user who has no range on any host that mounts their home isn't a conflict, and isn't given one.
+
+Fixes
+- Ranges in use are placed first, and idle ones give way. An idle shared user gets the range that
+  the most hosts give, or in a tie the largest, so one host's larger idle copy may shrink.
+- A user's own overlapping lines are joined into one.
+- An idle range that has to move goes to ids that nobody has on that host, or on those that shared
+  homes link it to. If no such run is long enough, the user is blocked.
+- A fix is the same whenever the reports and homes are, but isn't always the smallest possible.
+- A blocked user leaves out that kind of file on their hosts, and on every host that shared homes
+  link to those. Other hosts still get their fix.
+- Ids below `FIRST_FREE_ID` are reserved: a fix never gives one to a user on a host where they don't
+  have it. So one host's `ann:0:65536` can't spread.
+- An id that a container owns outside every range on its host is reserved too. It goes only to a
+  user who has it on another host that mounts their home.
