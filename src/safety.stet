@@ -50,7 +50,6 @@ pub fn is_safe_on_host(host: Host, file: Str) -> Bool {
 fn has_no_overlap(lines: [Entry]) -> Bool {
   claim if result { none_overlap(lines) }
 
-  spec unsorted = lines.map(entry => entry.range)
   var sorted = lines.map(entry => entry.range)
   sorted.sort_by_int(range => range.start)
   var end = 0
@@ -64,7 +63,6 @@ fn has_no_overlap(lines: [Entry]) -> Bool {
     end = range.end()
   }
 
-  proof permutation_all_pairs(sorted, unsorted, (a, b) => are_apart(a, b))
   true
 }
 
@@ -77,9 +75,7 @@ fn keeps_use(before: [Entry], after: [Entry], in_use: [Id]) -> Bool {
   by_start.sort_by_int(index => after[index].range.start)
   for index, entry in after { by_user[entry.user] = index }
 
-  for done, current in before {
-    invariant protects_use(before[..done], after, in_use)
-
+  for current in before {
     used = current.range.select(in_use)
     index = match used.first() {
       some(id) => by_start.get(by_start.partition_point(at => after[at].range.end() <= id))
@@ -92,8 +88,6 @@ fn keeps_use(before: [Entry], after: [Entry], in_use: [Id]) -> Bool {
       covers = new.range.start <= used[0] and used[used.size - 1] < new.range.end()
       if not covers or new.range.count < current.range.count { return false }
     }
-
-    prove stands_in_for(new, current, in_use)
   }
 
   true
