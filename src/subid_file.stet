@@ -25,9 +25,41 @@ pub type Meaning = entry(Entry) | remark | malformed(Fault)
 // A line keeps its text, so that writing it can't change it.
 pub data Line { text: Text, meaning: Meaning }
 
+// The format, for claims. It shares no code with the parser.
+pub spec fn is_remark(line: [u8]) -> Bool {
+  line.starts_with("#") or every char in utf8_chars(line) { is_blank_char(char) }
+}
+
+spec fn is_name(name: [u8]) -> Bool {
+  1 <= name.size <= 255 and every byte in name { byte > 0x20 and byte != 0x7f and byte != ':' }
+}
+
+// The line is exactly this entry's name:start:count, with its numbers in plain decimal.
+pub spec fn spells(line: [u8], entry: Entry) -> Bool {
+  not line.starts_with("#")
+    and is_name(entry.user)
+    and line == "{entry.user}:{entry.range.start}:{entry.range.count}"
+}
+
+pub spec fn is_malformed(line: [u8]) -> Bool {
+  not is_remark(line) and every entry: Entry { not spells(line, entry) }
+}
+
+pub spec fn means(line: [u8], meaning: Meaning) -> Bool {
+  match meaning {
+    :entry(entry) => spells(line, entry)
+    :remark => is_remark(line)
+    :malformed(_) => is_malformed(line)
+  }
+}
+
 // A file that ends with a line break has an empty last line here, and so does an empty file.
 pub fn parse(file: Str) -> List<Line> {
   claim result.map(line => line.text).join("\n") == file
+  claim result.size == file.parts('\n').size
+  claim every index, line in result {
+    line.text == file.parts('\n')[index] and means(line.text, line.meaning)
+  }
 
   texts = file.split('\n').list()
   lines = texts.map(text => Line { text, meaning: meaning_of(text) })
@@ -40,6 +72,12 @@ pub fn write(lines: [Line]) -> Text { lines.map(line => line.text).join("\n") }
 pub proof fn writes_back_the_same(file: Str) { claim write(parse(file)) == file }
 
 fn meaning_of(line: Str) -> Meaning {
+  claim if result is :entry(entry) { spells(line, entry) }
+  claim (result is :remark) == is_remark(line)
+  claim every entry: Entry {
+    if spells(line, entry) { result == :entry(entry) }
+  }
+
   if line.is_blank() or line.starts_with("#") { return :remark }
   if line.ends_with("\r") { return :malformed(:dos_break) }
 
@@ -56,6 +94,12 @@ fn count_in(field: Str) -> Count? { Count.of(try plain_number(field)) }
 
 // A leading zero is refused, since shadow's tools read that as octal and others as decimal.
 fn plain_number(field: Str) -> Int? {
+  claim if result is some(number) { number >= 0 and field == decimal(number) }
+  claim every number: Int {
+    if number >= 0 and field == decimal(number) { result == number }
+  }
+
+  proof one_decimal(field)
   if field.size > 1 and field.starts_with("0") { return none }
   field.parse_digits(10)
 }
@@ -89,11 +133,19 @@ pub fn bad_lines(lines: [Line]) -> List<BadLine> {
 }
 
 pub fn entries(file: Str) -> List<Entry> {
+  // Each entry is here as often as the file has its line.
+  claim every entry: Entry {
+    result.count_of(entry) == file.parts('\n').count(line => spells(line, entry))
+  }
+
   parse(file).filter_map(line => if line.meaning is :entry(entry) { entry } else { none })
 }
 
 // The malformed lines and the remarks, apart from empty ones.
 pub fn other_lines(file: Str) -> List<Text> {
+  claim result.map(line => line.bytes)
+    == file.parts('\n').filter(line => line.size > 0 and (is_remark(line) or is_malformed(line)))
+
   parse(file)
     .filter(line => line.meaning is not :entry(_) and not line.text.is_empty())
     .map(line => line.text)
