@@ -9,6 +9,12 @@ pub data Host { name: Text, file: Text, in_use: List<Id>, volumes: Set<Text> }
 // `homes` gives the volume that holds each user's home.
 pub data Fleet { hosts: List<Host>, homes: Map<Text, Text> }
 
+pub spec fn Fleet.has_distinct_names(self) -> Bool {
+  every i in 0..@hosts.size {
+    every j in 0..i { @hosts[j].name != @hosts[i].name }
+  }
+}
+
 // One line's range. Here and below, a host is its position in `Fleet.hosts`.
 pub data Holding { host: Size, line: Int, range: Range }
 

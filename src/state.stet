@@ -2,6 +2,7 @@
 import server/saved_state { Tx }
 import server/store
 import ./fleet { Fleet, Host }
+import ./ranges { Id }
 import ./reports { FileKind, Report, VolumeName }
 
 const host_letters = ascii_set_where(c => c is 'a'..='z' | '0'..='9' | '.' | '-' | '_')
@@ -31,8 +32,37 @@ pub type State {
 
 pub State is store.Tables
 
+// The host has this file, and just these ids and volumes.
+spec fn has_just(host: Host, file: Str, ids: [Id], volumes: [VolumeName]) -> Bool {
+  host.file == file and is_permutation(host.in_use, ids) and every volume: Text {
+    host.volumes.has(volume) == any it in volumes { it == volume }
+  }
+}
+
+// `uids` go with subuid, and `gids` with subgid.
+pub spec fn is_as_reported(host: Host, report: Report, kind: FileKind) -> Bool {
+  match kind {
+    :subuid => has_just(host, report.subuid, report.uids, report.volumes)
+    :subgid => has_just(host, report.subgid, report.gids, report.volumes)
+  }
+}
+
 // The hosts that have reported, in order of name.
 pub fn State.fleet(self, kind: FileKind) -> Fleet {
+  // Each stored report is there, and nothing else is.
+  claim every name: Text {
+    if @reports.row(name) is not none {
+      any host in result.hosts { host.name == name }
+    }
+  }
+
+  claim every host in result.hosts {
+    @reports.row(host.name) is some(received) and is_as_reported(host, received.report, kind)
+  }
+
+  claim result.has_distinct_names()
+  claim every user: Text { result.homes.get(user) == @homes.row(user)?.volume }
+
   hosts = @reports.all().map(row => {
     report = row.value().report
     Host {
