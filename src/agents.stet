@@ -6,7 +6,7 @@ import server/http { Request, Response, SignedIn }
 import server/verbs { Verbs }
 import ./reports { FileKind, Report }
 import ./state { database, Received }
-import ./subid_file
+import ./subid_file { is_malformed }
 
 pub fn add_routes(edit router: http.Router<Text>) {
   options = http.Options { caller_kinds: ["team_key"], max_body: 8 << 20, cpu: 2s }
@@ -28,6 +28,14 @@ fn receive(caller: SignedIn<Text>, request: Request, report: Report) -> Response
 }
 
 pub fn malformed_in(file: FileKind, text: Str) -> List<Malformed> {
+  claim every index, line in text.parts('\n') {
+    if is_malformed(line) {
+      any it in result { it.file == file and it.line == index + 1 and it.text == line }
+    }
+  }
+
+  claim result.size == text.parts('\n').count(line => is_malformed(line))
+
   subid_file.bad_lines(subid_file.parse(text))
     .map(bad => Malformed { file, line: bad.number, text: bad.text, reason: bad.fault.reason })
 }

@@ -5,8 +5,10 @@ import server/http { Request, Response, SignedIn }
 import server/sheets
 import server/verbs { Verbs }
 import ./conflicts { Conflict }
+import ./fleet { Fleet }
 import ./reports { FileKind }
 import ./state { database, State }
+import ./subid_file { is_malformed }
 
 pub fn add_routes(edit router: http.Router<Text>) {
   router.read("GET /conflicts", list)
@@ -47,23 +49,70 @@ fn export_sheet(_: SignedIn<Text>, request: Request, filter: Filter) -> Response
   })
 }
 
+// Each malformed line of this file is there, with its number and its text.
+spec fn shows_bad_lines(found: [Row], host: Str, file: FileKind, text: Str) -> Bool {
+  every index, line in text.parts('\n') {
+    if is_malformed(line) {
+      any row in found {
+        row.kind is :malformed
+          and row.host == host
+          and row.file == file
+          and row.line == index + 1
+          and row.detail.ends_with(line)
+      }
+    }
+  }
+}
+
 // In order of user, host, file and line.
 fn rows(state: State, filter: Filter) -> List<Row> {
-  var found = List<Row>()
-  for file in FileKind.all {
-    for conflict in take conflicts.find(state.fleet(file)) {
-      if not filter.admits(conflict) { continue }
-      Conflict { user, host, kind, line, detail } = take conflict
-      found.push(Row { user, host, file, line, kind, detail })
+  // No stored report's malformed line is dropped, unless the filter names a user or another host.
+  claim every host: Text {
+    if filter.keeps_all_of(host) and state.reports.row(host) is some(received) {
+      shows_bad_lines(result, host, :subuid, received.report.subuid)
+        and shows_bad_lines(result, host, :subgid, received.report.subgid)
     }
   }
 
+  var found = rows_in(state.fleet(:subuid), :subuid, filter)
+  found.append(rows_in(state.fleet(:subgid), :subgid, filter))
   found.sort_by(row => (row.user_or_empty(), row.host[..], Int(row.file), row.line else 0))
   found
 }
 
+fn rows_in(fleet: Fleet, file: FileKind, filter: Filter) -> List<Row> {
+  claim every host in fleet.hosts {
+    if filter.keeps_all_of(host.name) { shows_bad_lines(result, host.name, file, host.file) }
+  }
+
+  all = conflicts.find(fleet)
+  var found = List<Row>()
+  spec listed = all
+  for done, conflict in take all {
+    invariant every it in listed[..done] {
+      if filter.admits(it) {
+        any row in found { row.file == file and row.shows(it) }
+      }
+    }
+
+    if not filter.admits(conflict) { continue }
+    Conflict { user, host, kind, line, detail } = take conflict
+    found.push(Row { user, host, file, line, kind, detail })
+  }
+
+  found
+}
+
+spec fn Row.shows(self, it: Conflict) -> Bool {
+  @host == it.host and @kind == it.kind and @line == it.line and @detail == it.detail
+}
+
 fn Row.user_or_empty(self) -> Str {
   if @user is some(user) { user } else { "" }
+}
+
+spec fn Filter.keeps_all_of(self, host: Text) -> Bool {
+  @user is none and (@host is none or @host == host)
 }
 
 fn Filter.admits(self, conflict: Conflict) -> Bool {

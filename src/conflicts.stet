@@ -2,7 +2,7 @@
 import json { Json }
 import ./fleet { Account, Fleet, Host }
 import ./ranges { Range }
-import ./subid_file { BadLine, Entry }
+import ./subid_file { BadLine, Entry, is_malformed }
 
 pub type Kind = malformed | overlap | mismatch | missing
 pub Kind is Json
@@ -11,7 +11,23 @@ pub Kind is Json
 // range that's missing.
 pub data Conflict { user: Text?, host: Text, kind: Kind, line: Int?, detail: Text }
 
+// Each of the host's malformed lines is there, with its number and its text.
+pub spec fn lists_bad_lines(found: [Conflict], host: Host) -> Bool {
+  every index, line in host.file.parts('\n') {
+    if is_malformed(line) {
+      any it in found {
+        it.kind is :malformed
+          and it.host == host.name
+          and it.line == index + 1
+          and it.detail.ends_with(line)
+      }
+    }
+  }
+}
+
 pub fn find(fleet: Fleet) -> List<Conflict> {
+  claim every host in fleet.hosts { lists_bad_lines(result, host) }
+
   var found = fleet.hosts.flat_map(host => within_host(host))
   for account in fleet.accounts() {
     if account.hosts.size > 1 { found.append(between_hosts(fleet.hosts, account)) }
@@ -23,6 +39,8 @@ pub fn find(fleet: Fleet) -> List<Conflict> {
 data Numbered { line: Int, entry: Entry }
 
 fn within_host(host: Host) -> List<Conflict> {
+  claim lists_bad_lines(result, host)
+
   lines = subid_file.parse(host.file)
   var entries = List<Numbered>()
   for index, line in lines {
