@@ -26,10 +26,11 @@ pub fn propose(fleet: Fleet, first_free: Id) -> Fix {
     }
   }
 
+  // A file that has no changes isn't sent, so it has to be the one that the host has.
+  claim every index, host in fleet.hosts { tells_of_change(result.patches[index], host.file) }
   claim homes_agree(fleet, result.patches.map(it => entries_in(it)))
 
   fix = plan(fleet, first_free)
-  if fix.patches.size != fleet.hosts.size { panic("the plan doesn't list every host") }
   for index, host in fleet.hosts {
     if fix.patches[index] is some(it) and not safety.is_safe_on_host(host, it.text) {
       panic("the plan breaks a rule on a host")
@@ -49,7 +50,14 @@ fn entries_in(proposed: Patch?) -> List<Entry> {
   if proposed is some(it) { entries(it.text) } else { [] }
 }
 
+spec fn tells_of_change(proposed: Patch?, file: Str) -> Bool {
+  if proposed is some(it) and it.changes.is_empty() { it.text == file } else { true }
+}
+
 fn plan(fleet: Fleet, first_free: Id) -> Fix {
+  claim result.patches.size == fleet.hosts.size
+  claim every index, host in fleet.hosts { tells_of_change(result.patches[index], host.file) }
+
   accounts = fleet.accounts()
   barred = reserved.find(fleet.hosts, accounts, first_free)
   labels = link_hosts(fleet.hosts.size, accounts)

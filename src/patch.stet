@@ -12,6 +12,8 @@ pub data Patch { text: Text, changes: List<Change> }
 
 // `wanted` is all the entries that the file is to have.
 pub fn rewrite(file: Str, wanted: [Entry]) -> Patch {
+  claim if result.changes.is_empty() { result.text == file }
+
   old_lines = subid_file.parse(file)
   var unwritten = Set.of(wanted), outdated = Set<Int>()
   for index, line in old_lines {
@@ -26,6 +28,8 @@ pub fn rewrite(file: Str, wanted: [Entry]) -> Patch {
 
   var lines = List<Line>(), changes = List<Change>()
   for index, line in old_lines {
+    invariant if changes.is_empty() { lines == old_lines[..index] }
+
     if outdated.has(index) and line.meaning is :entry(Entry { user, range: from }) {
       to = spare.get_or_insert(user, []).pop()
       if to is some(range) { lines.push(Entry { user, range }.line()) }
@@ -36,7 +40,11 @@ pub fn rewrite(file: Str, wanted: [Entry]) -> Patch {
   }
 
   for user, left in spare {
+    invariant if changes.is_empty() { lines == old_lines }
+
     for range in reverse left {
+      invariant if changes.is_empty() { lines == old_lines }
+
       append(edit lines, Entry { user, range }.line())
       changes.push(Change { user, line: none, from: none, to: range })
     }
