@@ -1,5 +1,5 @@
 // Proposes a fix for one kind of file. The planner isn't proved, so its answer goes through the
-// proved check in safety.stet.
+// proved checks in safety.stet and spared.stet.
 import ./blocks { Block }
 import ./fleet { Fleet, link_hosts }
 import ./idle
@@ -8,6 +8,7 @@ import ./pinned { Obstacle, Outcome }
 import ./ranges { Id }
 import ./reserved { Reserved }
 import ./safety { homes_agree, none_overlap, protects_use }
+import ./spared { spares_reserved }
 import ./subid_file { Entry, entries, other_lines }
 
 pub data Refusal { block: Block, obstacle: Obstacle }
@@ -29,16 +30,29 @@ pub fn propose(fleet: Fleet, first_free: Id) -> Fix {
   // A file that has no changes isn't sent, so it has to be the one that the host has.
   claim every index, host in fleet.hosts { tells_of_change(result.patches[index], host.file) }
   claim homes_agree(fleet, result.patches.map(it => entries_in(it)))
+  claim spares_reserved(
+    fleet,
+    fleet.hosts.map(host => entries(host.file)),
+    result.patches.map(it => entries_in(it)),
+    first_free,
+  )
 
   fix = plan(fleet, first_free)
+  before = fleet.hosts.map(host => entries(host.file))
+  after = fix.patches.map(it => entries_in(it))
   for index, host in fleet.hosts {
-    if fix.patches[index] is some(it) and not safety.is_safe_on_host(host, it.text) {
+    if fix.patches[index] is some(it)
+        and not safety.is_safe_on_host(host, it.text, before[index], after[index]) {
       panic("the plan breaks a rule on a host")
     }
   }
 
-  if not safety.is_same_where_shared(fleet, fix.patches.map(it => entries_in(it))) {
+  if not safety.is_same_where_shared(fleet, after) {
     panic("the plan gives a shared home different ranges")
+  }
+
+  if not spared.gives_no_reserved_id(fleet, before, after, first_free) {
+    panic("the plan hands out a reserved id")
   }
 
   fix

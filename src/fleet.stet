@@ -15,6 +15,10 @@ pub spec fn Fleet.has_distinct_names(self) -> Bool {
   }
 }
 
+pub fn Fleet.is_home_on(self, host: Host, user: Str) -> Bool {
+  @homes.get(user) is some(volume) and host.volumes.has(volume)
+}
+
 // One line's range. Here and below, a host is its position in `Fleet.hosts`.
 pub data Holding { host: Size, line: Int, range: Range }
 

@@ -10,6 +10,8 @@ pub type Count = Int where 1 <= it <= id_limit
 pub data Range { start: Id, count: Count } where start + count <= id_limit
 pub Range is Json, Ordered
 
+pub spec fn has_id(range: Range, id: Int) -> Bool { range.start <= id < range.start + range.count }
+
 // `end` is one past the last id.
 pub fn between(start: Int, end: Int) -> Range { Range { start, count: end - start } }
 
@@ -54,7 +56,7 @@ pub fn Range.select(self, sorted_ids: [Id]) -> [Id] {
   require sorted_ids.is_sorted()
   claim every id in sorted_ids {
     if @start <= id < @start + @count {
-      result.size > 0 and result[0] <= id <= result[result.size - 1]
+      result.has(id) and result[0] <= id <= result[result.size - 1]
     }
   }
 

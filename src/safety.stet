@@ -1,10 +1,8 @@
 // The rules that a fix has to follow, and the check that every fix passes before it's sent. The
 // check reads the proposed text itself, and takes nothing from the planner on trust.
 import ./fleet { Fleet, Host }
-import ./ranges { Id, Range }
-import ./subid_file { Entry, entries, other_lines }
-
-spec fn has_id(range: Range, id: Int) -> Bool { range.start <= id < range.start + range.count }
+import ./ranges { Id, Range, has_id }
+import ./subid_file { Entry, other_lines }
 
 spec fn are_apart(a: Range, b: Range) -> Bool {
   a.start + a.count <= b.start or b.start + b.count <= a.start
@@ -36,14 +34,16 @@ pub spec fn protects_use(before: [Entry], after: [Entry], in_use: [Id]) -> Bool 
   }
 }
 
-pub fn is_safe_on_host(host: Host, file: Str) -> Bool {
-  claim if result { none_overlap(entries(file)) }
-  claim if result { protects_use(entries(host.file), entries(file), host.in_use) }
+// `before` and `after` are the entries of the host's file and of `file`.
+pub fn is_safe_on_host(host: Host, file: Str, before: [Entry], after: [Entry]) -> Bool {
+  claim if result {
+    none_overlap(after) and protects_use(before, after, host.in_use)
+  }
+
   claim if result { other_lines(file) == other_lines(host.file) }
 
-  after = entries(file)
   has_no_overlap(after)
-    and keeps_use(entries(host.file), after, host.in_use)
+    and keeps_use(before, after, host.in_use)
     and other_lines(file) == other_lines(host.file)
 }
 
@@ -106,7 +106,7 @@ pub spec fn homes_agree(fleet: Fleet, after: [List<Entry>]) -> Bool {
   }
 }
 
-spec fn mounts_home(fleet: Fleet, host: Int, user: Str) -> Bool {
+pub spec fn mounts_home(fleet: Fleet, host: Int, user: Str) -> Bool {
   0 <= host < fleet.hosts.size
     and fleet.homes.get(user) is some(volume)
     and fleet.hosts[host].volumes.has(volume)

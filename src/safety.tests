@@ -1,7 +1,9 @@
 import ./samples { fleet_of, host }
+import ./subid_file { entries }
 
 fn allows(before: Str, in_use: [Id], after: Str) -> Bool {
-  is_safe_on_host(host("a", before, in_use), host("a", after).file)
+  (current, file) = (host("a", before, in_use), host("a", after).file)
+  is_safe_on_host(current, file, entries(current.file), entries(file))
 }
 
 test "ranges may touch, but not overlap" {

@@ -1,0 +1,51 @@
+// The ids that any of some ranges has. Only the checks on a fix use this, and not the planner.
+import ./ranges { Range, has_id }
+
+pub spec fn is_in_any(all: [Range], id: Int) -> Bool {
+  any range in all { has_id(range, id) }
+}
+
+// The runs are in order, with a gap after each.
+spec fn are_spaced(runs: [Range]) -> Bool {
+  every i in 0..runs.size {
+    every j in 0..i { runs[j].start + runs[j].count < runs[i].start }
+  }
+}
+
+pub type IdSet { runs: List<Range> }
+  claim are_spaced(@runs)
+
+pub spec fn IdSet.has(self, id: Int) -> Bool { is_in_any(@runs, id) }
+
+pub fn IdSet.of(all: [Range]) -> IdSet {
+  claim every id: Int { result.has(id) == is_in_any(all, id) }
+
+  var sorted = copy all, runs = List<Range>()
+  sorted.sort_by_int(range => range.start)
+  for done, range in sorted {
+    invariant are_spaced(runs)
+    invariant every run in runs {
+      every later in sorted[done..] { run.start <= later.start }
+    }
+
+    invariant every id: Int { is_in_any(runs, id) == is_in_any(sorted[..done], id) }
+
+    if runs.last() is some(last) and range.start <= last.end() {
+      runs[runs.size - 1] = ranges.between(last.start, max(last.end(), range.end()))
+    } else {
+      runs.push(range)
+    }
+  }
+
+  IdSet { runs }
+}
+
+// `end` is one past the last id.
+pub fn IdSet.has_all(self, start: Int, end: Int) -> Bool {
+  claim if result {
+    every id in start..end { @has(id) }
+  }
+
+  at = @runs.partition_point(run => run.end() <= start)
+  @runs.get(at) is some(run) and run.start <= start and end <= run.end()
+}

@@ -1,0 +1,138 @@
+// The rules about reserved ids, and their check. reserved.stet is how the planner follows them, and
+// the two share no code.
+import ./fleet { Fleet }
+import ./id_set { IdSet }
+import ./ranges { Id, Range, has_id }
+import ./safety { mounts_home }
+import ./subid_file { Entry }
+
+spec fn gives(lines: [Entry], user: Str, id: Int) -> Bool {
+  any entry in lines { entry.user == user and has_id(entry.range, id) }
+}
+
+// Here and below, `before` has each host's entries as it reported them.
+spec fn has_at_home(fleet: Fleet, before: [List<Entry>], user: Str, id: Int) -> Bool {
+  any host in 0..before.size {
+    mounts_home(fleet, host, user) and gives(before[host], user, id)
+  }
+}
+
+// An id below `first_free` goes only to a user who has it on this host. One that a container owns
+// goes only to a user who has it here, or else on a host that shares their home with this one.
+spec fn may_have(
+  fleet: Fleet,
+  before: [List<Entry>],
+  host: Int,
+  new: Entry,
+  first_free: Int,
+) -> Bool {
+  0 <= host < min(before.size, fleet.hosts.size)
+    and (every id in 0..first_free {
+      if has_id(new.range, id) { gives(before[host], new.user, id) }
+    })
+    and every id in fleet.hosts[host].in_use {
+      if has_id(new.range, id) and not gives(before[host], new.user, id) {
+        mounts_home(fleet, host, new.user) and has_at_home(fleet, before, new.user, id)
+      }
+    }
+}
+
+pub spec fn spares_reserved(
+  fleet: Fleet,
+  before: [List<Entry>],
+  after: [List<Entry>],
+  first_free: Int,
+) -> Bool {
+  every host, lines in after {
+    every new in lines { may_have(fleet, before, host, new, first_free) }
+  }
+}
+
+pub fn gives_no_reserved_id(
+  fleet: Fleet,
+  before: [List<Entry>],
+  after: [List<Entry>],
+  first_free: Id,
+) -> Bool {
+  require before.size == fleet.hosts.size, after.size == fleet.hosts.size
+  claim if result { spares_reserved(fleet, before, after, first_free) }
+
+  at_home = ids_at_home(fleet, before)
+  for index, host in fleet.hosts {
+    invariant every i in 0..index {
+      every new in after[i] { may_have(fleet, before, i, new, first_free) }
+    }
+
+    here = ids_by_user(before[index])
+    for done, new in after[index] {
+      invariant every it in after[index][..done] { may_have(fleet, before, index, it, first_free) }
+
+      low_end = min(new.range.end(), first_free)
+      if new.range.start < low_end and not has_all(here, new.user, new.range.start, low_end) {
+        return false
+      }
+
+      for id in new.range.select(host.in_use) {
+        if has_all(here, new.user, id, id + 1) { continue }
+        if not fleet.is_home_on(host, new.user) or not has_all(at_home, new.user, id, id + 1) {
+          return false
+        }
+      }
+    }
+  }
+
+  true
+}
+
+fn has_all(by_user: Map<Text, IdSet>, user: Str, start: Int, end: Int) -> Bool {
+  by_user.get(user) is some(ids) and ids.has_all(start, end)
+}
+
+fn ids_by_user(lines: [Entry]) -> Map<Text, IdSet> {
+  claim every user, ids in result {
+    every id: Int {
+      if ids.has(id) { gives(lines, user, id) }
+    }
+  }
+
+  var found = Map<Text, List<Range>>()
+  for entry in lines {
+    invariant every user, own in found {
+      every range in own {
+        any it in lines { it.user == user and it.range == range }
+      }
+    }
+
+    found.get_or_insert(entry.user, []).push(entry.range)
+  }
+
+  var sets = Map<Text, IdSet>()
+  for user, own in found { sets[user] = IdSet.of(own) }
+  sets
+}
+
+fn ids_at_home(fleet: Fleet, before: [List<Entry>]) -> Map<Text, IdSet> {
+  require before.size == fleet.hosts.size
+  claim every user, ids in result {
+    every id: Int {
+      if ids.has(id) { has_at_home(fleet, before, user, id) }
+    }
+  }
+
+  var homed = Set<Entry>()
+  for index, host in fleet.hosts {
+    invariant every it in homed {
+      any i in 0..before.size { mounts_home(fleet, i, it.user) and before[i].has(it) }
+    }
+
+    for entry in before[index] {
+      invariant every it in homed {
+        any i in 0..before.size { mounts_home(fleet, i, it.user) and before[i].has(it) }
+      }
+
+      if fleet.is_home_on(host, entry.user) { homed.add(entry) }
+    }
+  }
+
+  ids_by_user(homed.keys())
+}
