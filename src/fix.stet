@@ -7,7 +7,7 @@ import ./patch { Patch }
 import ./pinned { Obstacle, Outcome }
 import ./ranges { Id }
 import ./reserved { Reserved }
-import ./safety { homes_agree, none_overlap, protects_use }
+import ./safety { homes_agree, none_overlap, none_shrinks, protects_use }
 import ./spared { spares_reserved }
 import ./subid_file { Entry, entries, other_lines }
 
@@ -23,6 +23,7 @@ pub fn propose(fleet: Fleet, first_free: Id) -> Fix {
     if result.patches[index] is some(Patch { text, .. }) {
       none_overlap(entries(text))
         and protects_use(entries(host.file), entries(text), host.in_use)
+        and none_shrinks(entries(host.file), entries(text), host.in_use)
         and other_lines(text) == other_lines(host.file)
     }
   }

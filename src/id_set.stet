@@ -1,5 +1,5 @@
 // The ids that any of some ranges has. Only the checks on a fix use this, and not the planner.
-import ./ranges { Range, has_id }
+import ./ranges { Range, has_id, id_limit }
 
 pub spec fn is_in_any(all: [Range], id: Int) -> Bool {
   any range in all { has_id(range, id) }
@@ -48,4 +48,25 @@ pub fn IdSet.has_all(self, start: Int, end: Int) -> Bool {
 
   at = @runs.partition_point(run => run.end() <= start)
   @runs.get(at) is some(run) and run.start <= start and end <= run.end()
+}
+
+pub fn IdSet.size(self) -> Int {
+  claim result == range_list(0, id_limit).count(id => @has(id))
+
+  var total = 0
+  spec var end = 0
+  for done, run in @runs {
+    invariant end == if done == 0 { 0 } else { @runs[done - 1].start + @runs[done - 1].count }
+    invariant total == range_list(0, end).count(id => @has(id))
+
+    prove every id in end..run.start { not @has(id) }
+    prove range_list(end, run.start).count(id => @has(id)) == 0
+    prove every id in run.start..run.start + run.count { @has(id) }
+    prove range_list(run.start, run.start + run.count).count(id => @has(id)) == run.count
+    total += run.count
+    spec end = run.start + run.count
+  }
+
+  prove every id in end..id_limit { not @has(id) }
+  total
 }

@@ -1,7 +1,8 @@
 // The rules that a fix has to follow, and the check that every fix passes before it's sent. The
 // check reads the proposed text itself, and takes nothing from the planner on trust.
 import ./fleet { Fleet, Host }
-import ./ranges { Id, Range, has_id }
+import ./id_set { IdSet }
+import ./ranges { Id, Range, has_id, id_limit }
 import ./subid_file { Entry, other_lines }
 
 spec fn are_apart(a: Range, b: Range) -> Bool {
@@ -34,12 +35,42 @@ pub spec fn protects_use(before: [Entry], after: [Entry], in_use: [Id]) -> Bool 
   }
 }
 
+// The harm that those two rules prevent: a container's id never passes to another user.
+pub proof fn owned_ids_keep_their_user(before: [Entry], after: [Entry], in_use: [Id]) {
+  require none_overlap(after), protects_use(before, after, in_use)
+  claim every id in in_use {
+    every current in before {
+      every new in after {
+        if has_id(current.range, id) and has_id(new.range, id) { new.user == current.user }
+      }
+    }
+  }
+}
+
+spec fn takes_over(new: Entry, current: Entry, in_use: [Id]) -> Bool {
+  any id in in_use { has_id(current.range, id) and has_id(new.range, id) }
+}
+
+spec fn is_taken_over(id: Int, new: Entry, before: [Entry], in_use: [Id]) -> Bool {
+  any current in before {
+    has_id(current.range, id) and takes_over(new, current, in_use)
+  }
+}
+
+// A range that takes over several in use has as many ids as they have between them.
+pub spec fn none_shrinks(before: [Entry], after: [Entry], in_use: [Id]) -> Bool {
+  every new in after {
+    range_list(0, id_limit).count(id => is_taken_over(id, new, before, in_use)) <= new.range.count
+  }
+}
+
 // `before` and `after` are the entries of the host's file and of `file`.
 pub fn is_safe_on_host(host: Host, file: Str, before: [Entry], after: [Entry]) -> Bool {
   claim if result {
     none_overlap(after) and protects_use(before, after, host.in_use)
   }
 
+  claim if result { none_shrinks(before, after, host.in_use) }
   claim if result { other_lines(file) == other_lines(host.file) }
 
   has_no_overlap(after)
@@ -68,26 +99,52 @@ fn has_no_overlap(lines: [Entry]) -> Bool {
 
 fn keeps_use(before: [Entry], after: [Entry], in_use: [Id]) -> Bool {
   require in_use.is_sorted()
+  proved require none_overlap(after)
   claim if result { protects_use(before, after, in_use) }
+  claim if result { none_shrinks(before, after, in_use) }
 
   // These two only say where to look.
   var by_start = List.filled_by(after.size, index => index), by_user = Map<Str, Int>()
   by_start.sort_by_int(index => after[index].range.start)
   for index, entry in after { by_user[entry.user] = index }
 
-  for current in before {
+  var taken_over = List.filled(after.size, List<Range>())  // By each new range.
+  for done, current in before {
+    invariant taken_over.size == after.size
+    invariant protects_use(before[..done], after, in_use)
+    invariant every it in before[..done] {
+      every at, new in after {
+        if takes_over(new, it, in_use) { taken_over[at].has(it.range) }
+      }
+    }
+
     used = current.range.select(in_use)
-    index = match used.first() {
+    found = match used.first() {
       some(id) => by_start.get(by_start.partition_point(at => after[at].range.end() <= id))
       none => by_user.get(current.user)
     }
 
-    new = after.get(index else return false) else return false
+    index = found else return false
+    new = after.get(index) else return false
     if new.user != current.user { return false }
     if not used.is_empty() {
       covers = new.range.start <= used[0] and used[used.size - 1] < new.range.end()
       if not covers or new.range.count < current.range.count { return false }
+      taken_over[index].push(current.range)
     }
+  }
+
+  for index, new in after {
+    invariant none_shrinks(before, after[..index], in_use)
+
+    ids = IdSet.of(taken_over[index])
+    if ids.size() > new.range.count { return false }
+    prove every id in 0..id_limit {
+      if is_taken_over(id, new, before, in_use) { ids.has(id) }
+    }
+
+    prove range_list(0, id_limit).count(id => is_taken_over(id, new, before, in_use))
+      <= range_list(0, id_limit).count(id => ids.has(id))
   }
 
   true

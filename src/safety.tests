@@ -28,6 +28,25 @@ test "a range in use may slide or grow, but keeps its user, its size and its ids
   )
 }
 
+test "a range that replaces several in use is as large as all of them" {
+  expect allows(
+    "ann:10:10 ann:20:5",
+    [19, 20],
+    each("ann:10:15", "ann:19:15", "ann:10:10 ann:20:5"),
+  )
+  expect not allows(
+    "ann:10:10 ann:20:5",
+    [19, 20],
+    each("ann:15:10", "ann:10:14", "ann:15:10 ann:50:5"),
+  )
+  expect allows("ann:10:10 ann:20:5", [19], "ann:15:10")
+}
+
+test "an id that a user has twice counts once" {
+  expect allows("ann:10:10 ann:15:10 ann:10:10", [17], "ann:10:15")
+  expect not allows("ann:10:10 ann:15:10 ann:10:10", [17], "ann:10:14")
+}
+
 test "an idle range may move or shrink, but its user keeps one" {
   expect allows("ann:10:10", [9, 20], "ann:50:5")
   expect not allows("ann:10:10", [], "bo:10:10")
