@@ -1,8 +1,9 @@
 // Proposes a fix for one kind of file. The planner isn't proved, so its answer goes through the
-// proved checks in safety.stet and spared.stet.
+// proved checks in safety.stet, spared.stet and left_out.stet.
 import ./blocks { Block }
 import ./fleet { Fleet, link_hosts }
 import ./idle
+import ./left_out { leaves_out_fairly }
 import ./patch { Patch }
 import ./pinned { Obstacle, Outcome }
 import ./ranges { Id }
@@ -16,6 +17,35 @@ pub data Refusal { block: Block, obstacle: Obstacle }
 // `patches` has an item for each host. It's none if the host is left out, because a block was
 // refused on it or on a host that shared homes link it to.
 pub data Fix { patches: List<Patch?>, refusals: List<Refusal> }
+
+fn Fix.left_out(self) -> Set<Int> {
+  claim every host: Int {
+    result.has(host) == (0 <= host < @patches.size and @patches[host] is none)
+  }
+
+  var hosts = Set<Int>()
+  for index, it in @patches {
+    if it is none { hosts.add(index) }
+  }
+
+  hosts
+}
+
+// The hosts where some user is blocked.
+fn Fix.blocked(self) -> Set<Int> {
+  claim every host: Int {
+    result.has(host) == any refusal in @refusals {
+      any it in refusal.block.hosts { it == host }
+    }
+  }
+
+  var hosts = Set<Int>()
+  for refusal in @refusals {
+    for host in refusal.block.hosts { hosts.add(host) }
+  }
+
+  hosts
+}
 
 pub fn propose(fleet: Fleet, first_free: Id) -> Fix {
   claim result.patches.size == fleet.hosts.size
@@ -38,6 +68,13 @@ pub fn propose(fleet: Fleet, first_free: Id) -> Fix {
     first_free,
   )
 
+  claim leaves_out_fairly(
+    fleet,
+    fleet.hosts.map(host => entries(host.file)),
+    result.left_out(),
+    result.blocked(),
+  )
+
   fix = plan(fleet, first_free)
   before = fleet.hosts.map(host => entries(host.file))
   after = fix.patches.map(it => entries_in(it))
@@ -54,6 +91,10 @@ pub fn propose(fleet: Fleet, first_free: Id) -> Fix {
 
   if not spared.gives_no_reserved_id(fleet, before, after, first_free) {
     panic("the plan hands out a reserved id")
+  }
+
+  if not left_out.is_justified(fleet, before, fix.left_out(), fix.blocked()) {
+    panic("the plan leaves out the wrong hosts")
   }
 
   fix

@@ -78,13 +78,14 @@ pub fn is_safe_on_host(host: Host, file: Str, before: [Entry], after: [Entry]) -
     and other_lines(file) == other_lines(host.file)
 }
 
-fn has_no_overlap(lines: [Entry]) -> Bool {
-  claim if result { none_overlap(lines) }
+pub fn has_no_overlap(lines: [Entry]) -> Bool {
+  claim result == none_overlap(lines)
 
   var sorted = lines.map(entry => entry.range)
   sorted.sort_by_int(range => range.start)
   var end = 0
   for index, range in sorted {
+    invariant end == if index == 0 { 0 } else { sorted[index - 1].start + sorted[index - 1].count }
     invariant every j in 0..index { sorted[j].start + sorted[j].count <= end }
     invariant every i in 0..index {
       every j in 0..i { are_apart(sorted[j], sorted[i]) }
@@ -174,20 +175,7 @@ pub fn is_same_where_shared(fleet: Fleet, after: [List<Entry>]) -> Bool {
   require after.size == fleet.hosts.size
   claim if result { homes_agree(fleet, after) }
 
-  var granted = Map<Text, Set<Entry>>()  // By the volume that holds the user's home.
-  for index, host in fleet.hosts {
-    invariant every i in 0..index { is_recorded(fleet, i, after[i], granted) }
-
-    for done, entry in after[index] {
-      invariant every i in 0..index { is_recorded(fleet, i, after[i], granted) }
-      invariant is_recorded(fleet, index, after[index][..done], granted)
-
-      if fleet.homes.get(entry.user) is some(volume) and host.volumes.has(volume) {
-        granted.get_or_insert(volume, Set()).add(entry)
-      }
-    }
-  }
-
+  granted = granted_by_volume(fleet, after)
   for index, host in fleet.hosts {
     invariant every j in 0..index { has_all_granted(fleet.hosts[j], after[j], granted) }
 
@@ -195,6 +183,40 @@ pub fn is_same_where_shared(fleet: Fleet, after: [List<Entry>]) -> Bool {
   }
 
   true
+}
+
+// The entries that users have on hosts that mount their homes, by the volume that holds the home.
+pub fn granted_by_volume(fleet: Fleet, files: [List<Entry>]) -> Map<Text, Set<Entry>> {
+  require files.size == fleet.hosts.size
+  claim every i in 0..files.size { is_recorded(fleet, i, files[i], result) }
+  claim are_all_given(fleet, files, result)
+
+  var granted = Map<Text, Set<Entry>>()
+  for index, host in fleet.hosts {
+    invariant every i in 0..index { is_recorded(fleet, i, files[i], granted) }
+    invariant are_all_given(fleet, files, granted)
+
+    for done, entry in files[index] {
+      invariant every i in 0..index { is_recorded(fleet, i, files[i], granted) }
+      invariant is_recorded(fleet, index, files[index][..done], granted)
+      invariant are_all_given(fleet, files, granted)
+
+      if fleet.homes.get(entry.user) is some(volume) and host.volumes.has(volume) {
+        granted.get_or_insert(volume, Set()).add(entry)
+      }
+    }
+  }
+
+  granted
+}
+
+spec fn are_all_given(fleet: Fleet, files: [List<Entry>], granted: Map<Text, Set<Entry>>) -> Bool {
+  every volume, set in granted {
+    not set.is_empty() and every entry in set {
+      fleet.homes.get(entry.user) == volume
+        and any i in 0..files.size { mounts_home(fleet, i, entry.user) and files[i].has(entry) }
+    }
+  }
 }
 
 spec fn is_recorded(
@@ -218,8 +240,8 @@ spec fn has_all_granted(host: Host, lines: [Entry], granted: Map<Text, Set<Entry
   }
 }
 
-fn grants_all(host: Host, lines: [Entry], granted: Map<Text, Set<Entry>>) -> Bool {
-  claim if result { has_all_granted(host, lines, granted) }
+pub fn grants_all(host: Host, lines: [Entry], granted: Map<Text, Set<Entry>>) -> Bool {
+  claim result == has_all_granted(host, lines, granted)
 
   own = Set.of(lines)
   for volume in host.volumes {

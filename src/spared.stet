@@ -119,20 +119,6 @@ fn ids_at_home(fleet: Fleet, before: [List<Entry>]) -> Map<Text, IdSet> {
     }
   }
 
-  var homed = Set<Entry>()
-  for index, host in fleet.hosts {
-    invariant every it in homed {
-      any i in 0..before.size { mounts_home(fleet, i, it.user) and before[i].has(it) }
-    }
-
-    for entry in before[index] {
-      invariant every it in homed {
-        any i in 0..before.size { mounts_home(fleet, i, it.user) and before[i].has(it) }
-      }
-
-      if fleet.is_home_on(host, entry.user) { homed.add(entry) }
-    }
-  }
-
-  ids_by_user(homed.keys())
+  granted = safety.granted_by_volume(fleet, before)
+  ids_by_user(granted.values().flat_map(set => set.keys()))
 }
