@@ -8,7 +8,7 @@ import ./patch { Patch }
 import ./pinned { Obstacle, Outcome }
 import ./ranges { Id }
 import ./reserved { Reserved }
-import ./safety { homes_agree, none_overlap, none_shrinks, protects_use }
+import ./safety { homes_agree, mounts_home, none_overlap, none_shrinks, protects_use }
 import ./spared { spares_reserved }
 import ./subid_file { Entry, entries, other_lines }
 
@@ -75,6 +75,18 @@ pub fn propose(fleet: Fleet, first_free: Id) -> Fix {
     result.blocked(),
   )
 
+  // A fix can't take in just one of two hosts that share a user, whichever has the range.
+  claim every i, host in fleet.hosts {
+    every j in 0..fleet.hosts.size {
+      every entry in entries(result.patches[i]?.text else host.file) {
+        if mounts_home(fleet, i, entry.user) and mounts_home(fleet, j, entry.user) {
+          (result.patches[i] is none) == (result.patches[j] is none)
+            and (result.patches[i] is none or entries_in(result.patches[j]).has(entry))
+        }
+      }
+    }
+  }
+
   fix = plan(fleet, first_free)
   before = fleet.hosts.map(host => entries(host.file))
   after = fix.patches.map(it => entries_in(it))
@@ -97,6 +109,7 @@ pub fn propose(fleet: Fleet, first_free: Id) -> Fix {
     panic("the plan leaves out the wrong hosts")
   }
 
+  proof left_out.keeps_sharers_together(fleet, before, fix.left_out())
   fix
 }
 

@@ -7,12 +7,14 @@ import sha256
 import server/http { Request, SignedIn }
 import server/verbs { Verbs }
 import ./agents { Malformed }
-import ./fix { Refusal }
-import ./fleet { Host }
-import ./patch { Change }
+import ./fix { Fix, Refusal }
+import ./fleet { Fleet, Host }
+import ./patch { Change, Patch }
 import ./ranges { Id, Range }
 import ./reports { FileKind }
+import ./safety { mounts_home, none_overlap, none_shrinks, protects_use }
 import ./state { database, State }
+import ./subid_file { entries, other_lines }
 
 pub data Policy { first_free_id: Id }
 
@@ -41,22 +43,135 @@ data FixResponse is Json {
 
 fn show(_: SignedIn<Text>, request: Request) -> FixResponse {
   first_free_id = settings.Given<Policy>.get().first_free_id
-  database.read(request, state => {
-    unreported = state.hosts.all().keys().filter(name => not state.reports.has(name))
-    var response = FixResponse { files: [], blocked: [], left_out: [], unreported }
-    for file in FileKind.all { response.add_fix(state, file, first_free_id) }
-    response
-  })
+  database.read(request, state => response_for(state, first_free_id))
 }
 
-fn FixResponse.add_fix(edit self, state: State, file: FileKind, first_free_id: Id) {
+spec fn FixResponse.leaves_out(self, host: Host, file: FileKind) -> Bool {
+  any it in @left_out { it.host == host.name and it.file == file }
+}
+
+// The host's file once the response's have been pushed out. If none is sent, it keeps its own.
+spec fn FixResponse.pushed(self, host: Host, file: FileKind) -> Str {
+  if @files.first_where(it => it.host == host.name and it.file == file) is some(it) {
+    it.text
+  } else {
+    host.file
+  }
+}
+
+// Every file that's sent for this host has the proposed text, and one is sent unless the host has
+// that text already. A host that's left out is listed, and is sent nothing.
+spec fn FixResponse.delivers(self, host: Host, file: FileKind, proposed: Patch?) -> Bool {
+  opaque
+  @leaves_out(host, file) == (proposed is none)
+    and (every it in @files {
+      if it.host == host.name and it.file == file {
+        proposed is some(patch) and it.text == patch.text
+      }
+    })
+    and (if proposed is some(patch) and patch.text != host.file {
+      any it in @files { it.host == host.name and it.file == file }
+    })
+}
+
+spec fn FixResponse.carries(self, fleet: Fleet, file: FileKind, proposed: Fix) -> Bool {
+  proposed.patches.size == fleet.hosts.size
+    and (every index, host in fleet.hosts { @delivers(host, file, proposed.patches[index]) })
+    and every refusal in proposed.refusals {
+      any it in @blocked { it.user == refusal.block.user and it.file == file }
+    }
+}
+
+fn response_for(state: State, first_free_id: Id) -> FixResponse {
+  claim every file: FileKind {
+    result.carries(state.fleet(file), file, fix.propose(state.fleet(file), first_free_id))
+  }
+
+  uids = part_for(state, :subuid, first_free_id)
+  gids = part_for(state, :subgid, first_free_id)
+  FixResponse {
+    files: uids.files + gids.files,
+    blocked: uids.blocked + gids.blocked,
+    left_out: uids.left_out + gids.left_out,
+    unreported: state.hosts.all().keys().filter(name => not state.reports.has(name)),
+  }
+}
+
+// The rules for a fix hold of the fleet as it stands once the response's files are pushed out. This
+// says so for any two hosts, and nothing has to call it.
+pub fn is_safe_once_pushed(
+  state: State,
+  file: FileKind,
+  first_free_id: Id,
+  i: Size,
+  j: Size,
+) -> ProofOnly<Bool> {
+  claim result
+
+  fleet = state.fleet(file)
+  if max(i, j) >= fleet.hosts.size { return proof_only(true) }
+  (host, other) = (fleet.hosts[i], fleet.hosts[j])
+  response = response_for(state, first_free_id)
+  proposed = fix.propose(fleet, first_free_id)
+  prove response.carries(fleet, file, proposed)
+  proof pushes_the_proposal(response, host, file, proposed.patches[i])
+  proof pushes_the_proposal(response, other, file, proposed.patches[j])
+
+  spec text = response.pushed(host, file)
+  spec is_safe_on_host = if response.leaves_out(host, file) {
+    text == host.file
+  } else {
+    none_overlap(entries(text))
+      and protects_use(entries(host.file), entries(text), host.in_use)
+      and none_shrinks(entries(host.file), entries(text), host.in_use)
+      and other_lines(text) == other_lines(host.file)
+  }
+
+  // Hosts that share a user's home are both left out, or else give that user the same ranges.
+  spec homes_agree = every entry in entries(text) {
+    if mounts_home(fleet, i, entry.user) and mounts_home(fleet, j, entry.user) {
+      response.leaves_out(host, file) == response.leaves_out(other, file)
+        and (response.leaves_out(host, file) or entries(response.pushed(other, file)).has(entry))
+    }
+  }
+
+  prove is_safe_on_host
+  prove homes_agree
+  proof_only(is_safe_on_host and homes_agree)
+}
+
+proof fn pushes_the_proposal(response: FixResponse, host: Host, file: FileKind, proposed: Patch?) {
+  require response.delivers(host, file, proposed)
+  claim response.leaves_out(host, file) == (proposed is none)
+  claim response.pushed(host, file) == if proposed is some(it) { it.text } else { host.file }
+}
+
+spec fn FixResponse.is_only_about(self, file: FileKind) -> Bool {
+  (every it in @files { it.file == file }) and every it in @left_out { it.file == file }
+}
+
+fn part_for(state: State, file: FileKind, first_free_id: Id) -> FixResponse {
+  claim result.carries(state.fleet(file), file, fix.propose(state.fleet(file), first_free_id))
+  claim result.is_only_about(file)
+
   fleet = state.fleet(file)
   proposed = fix.propose(fleet, first_free_id)
+  var response = FixResponse { files: [], blocked: [], left_out: [], unreported: [] }
   for index, host in fleet.hosts {
+    invariant response.is_only_about(file)
+    invariant every i in 0..index { response.delivers(fleet.hosts[i], file, proposed.patches[i]) }
+    invariant every it in response.files {
+      any i in 0..index { it.host == fleet.hosts[i].name }
+    }
+
+    invariant every it in response.left_out {
+      any i in 0..index { it.host == fleet.hosts[i].name }
+    }
+
     match proposed.patches[index] {
-      none => @left_out.push(LeftOut { host: host.name, file })
+      none => response.left_out.push(LeftOut { host: host.name, file })
       some(it) => if not it.changes.is_empty() {
-        @files.push(NewFile {
+        response.files.push(NewFile {
           host: host.name,
           file,
           reported_at: state.reports.get(host.name)?.at else panic("the fleet is made of reports"),
@@ -69,15 +184,14 @@ fn FixResponse.add_fix(edit self, state: State, file: FileKind, first_free_id: I
     }
   }
 
-  for refusal in proposed.refusals {
-    running_on = (refusal.block.pin?.running_on else []).map(index => fleet.hosts[index].name)
-    @blocked.push(Blocked {
-      user: refusal.block.user,
-      file,
-      running_on,
-      reason: reason_for(refusal, fleet.hosts),
-    })
-  }
+  response.blocked = proposed.refusals.map(refusal => Blocked {
+    user: refusal.block.user,
+    file,
+    running_on: (refusal.block.pin?.running_on else []).map(index => fleet.hosts[index].name),
+    reason: reason_for(refusal, fleet.hosts),
+  })
+
+  response
 }
 
 fn reason_for(refusal: Refusal, hosts: [Host]) -> Text {

@@ -26,6 +26,19 @@ pub spec fn stands_apart(fleet: Fleet, before: [List<Entry>], group: Set<Int>) -
   }
 }
 
+pub proof fn keeps_sharers_together(fleet: Fleet, before: [List<Entry>], group: Set<Int>) {
+  require stands_apart(fleet, before, group)
+  claim every i, lines in before {
+    every j in 0..before.size {
+      every entry in lines {
+        if mounts_home(fleet, i, entry.user) and mounts_home(fleet, j, entry.user) {
+          group.has(i) == group.has(j)
+        }
+      }
+    }
+  }
+}
+
 // Two of the host's ranges overlap, or it lacks one that another host gives a user whose home they
 // both mount.
 spec fn has_conflict(fleet: Fleet, before: [List<Entry>], host: Int) -> Bool {
