@@ -51,7 +51,7 @@ spec fn FixResponse.leaves_out(self, host: Host, file: FileKind) -> Bool {
 }
 
 // The host's file once the response's have been pushed out. If none is sent, it keeps its own.
-spec fn FixResponse.pushed(self, host: Host, file: FileKind) -> Str {
+fn FixResponse.pushed(self, host: Host, file: FileKind) -> Str {
   if @files.first_where(it => it.host == host.name and it.file == file) is some(it) {
     it.text
   } else {
@@ -117,21 +117,24 @@ pub fn is_safe_once_pushed(
   proof pushes_the_proposal(response, host, file, proposed.patches[i])
   proof pushes_the_proposal(response, other, file, proposed.patches[j])
 
-  spec text = response.pushed(host, file)
+  text = response.pushed(host, file)
+  (before, after) = (entries(host.file), entries(text))
+  after_on_other = entries(response.pushed(other, file))
+  keeps_other_lines = other_lines(text) == other_lines(host.file)
   spec is_safe_on_host = if response.leaves_out(host, file) {
     text == host.file
   } else {
-    none_overlap(entries(text))
-      and protects_use(entries(host.file), entries(text), host.in_use)
-      and none_shrinks(entries(host.file), entries(text), host.in_use)
-      and other_lines(text) == other_lines(host.file)
+    none_overlap(after)
+      and protects_use(before, after, host.in_use)
+      and none_shrinks(before, after, host.in_use)
+      and keeps_other_lines
   }
 
   // Hosts that share a user's home are both left out, or else give that user the same ranges.
-  spec homes_agree = every entry in entries(text) {
+  spec homes_agree = every entry in after {
     if mounts_home(fleet, i, entry.user) and mounts_home(fleet, j, entry.user) {
       response.leaves_out(host, file) == response.leaves_out(other, file)
-        and (response.leaves_out(host, file) or entries(response.pushed(other, file)).has(entry))
+        and (response.leaves_out(host, file) or after_on_other.has(entry))
     }
   }
 

@@ -63,9 +63,14 @@ pub fn gives_no_reserved_id(
       every new in after[i] { may_have(fleet, before, i, new, first_free) }
     }
 
-    here = ids_by_user(before[index])
-    for done, new in after[index] {
-      invariant every it in after[index][..done] { may_have(fleet, before, index, it, first_free) }
+    at_stake = after[index].filter(new => {
+      new.range.start < first_free or not new.range.select(host.in_use).is_empty()
+    })
+
+    users = Set.of(at_stake.map(new => new.user))
+    here = ids_by_user(before[index].filter(entry => users.has(entry.user)))
+    for done, new in at_stake {
+      invariant every it in at_stake[..done] { may_have(fleet, before, index, it, first_free) }
 
       low_end = min(new.range.end(), first_free)
       if new.range.start < low_end and not has_all(here, new.user, new.range.start, low_end) {

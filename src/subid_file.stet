@@ -138,7 +138,16 @@ pub fn entries(file: Str) -> List<Entry> {
     result.count_of(entry) == file.parts('\n').count(line => spells(line, entry))
   }
 
-  parse(file).filter_map(line => if line.meaning is :entry(entry) { entry } else { none })
+  var found = List<Entry>()
+  for done, line in file.split('\n').list() {
+    invariant every entry: Entry {
+      found.count_of(entry) == file.parts('\n')[..done].count(it => spells(it, entry))
+    }
+
+    if meaning_of(line) is :entry(entry) { found.push(entry) }
+  }
+
+  found
 }
 
 // The malformed lines and the remarks, apart from empty ones.
@@ -146,7 +155,13 @@ pub fn other_lines(file: Str) -> List<Text> {
   claim result.map(line => line.bytes)
     == file.parts('\n').filter(line => line.size > 0 and (is_remark(line) or is_malformed(line)))
 
-  parse(file)
-    .filter(line => line.meaning is not :entry(_) and not line.text.is_empty())
-    .map(line => line.text)
+  var found = List<Text>()
+  for done, line in file.split('\n').list() {
+    invariant found.map(it => it.bytes)
+      == file.parts('\n')[..done].filter(it => it.size > 0 and (is_remark(it) or is_malformed(it)))
+
+    if not line.is_empty() and meaning_of(line) is not :entry(_) { found.push(line) }
+  }
+
+  found
 }
