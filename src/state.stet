@@ -95,6 +95,7 @@ pub State is saved_state.Stored {
 
     none_left =
       hosts.all_changes(before.hosts, (name, _, _) => hosts.has(name) or not reports.has(name))
-    tx.guard_rule("a host that's removed leaves no report", none_left)
+    kept_none_left = tx.keeps_rule("a host that's removed leaves no report", none_left)
+    proved require kept_none_left
   }
 }
