@@ -21,6 +21,13 @@ import ./state { database }
 const whole_fleet = http.Options { time_limit: 120s, cpu: 60s, memory: 2 << 30 }
 
 fn add_routes(edit router: http.Router<Text>) {
+  // Every other route refuses a caller who has no session or key.
+  claim before http.Router.adds(_, route, _) {
+    route.entry is :credential | :staff
+      or route.text == "POST /login"
+      or route.text == "GET /healthz"
+  }
+
   accounts.add_routes(edit router)
   agents.add_routes(edit router)
   homes.add_routes(edit router)

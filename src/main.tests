@@ -8,6 +8,7 @@ import server/request_search
 import server/scenarios {
   Reply, TestClient, anonymous, as_user, day, kill, power_loss, send_sigterm, start, wait,
 }
+import server/two_worlds
 import ./ranges { Id }
 import ./reports { Report, VolumeName }
 
@@ -349,6 +350,28 @@ test "neither a stranger nor an agent can use an administrator's route" with sce
     }
 
     expect anonymous().put("/report", report_json("")).status() == 401
+  })
+}
+
+test "neither an agent nor a stranger can tell what another host reported, or where a home is"
+    with scenarios {
+  set_time_limit(2m)
+  is_about_home = each(false, true)
+  two_worlds.run(with_server, worlds => {
+    boss = log_in("boss")
+    (agent, other) = (enroll(boss, "a"), enroll(boss, "b"))
+    set_home(boss, "ann", "nfs")
+    if is_about_home { report(other, "bo:100005:10\n", ["nfs"]) }
+    _ = worlds.secretly(owner: boss, outsiders: [agent, anonymous()], () => {
+      if is_about_home {
+        boss.put("/homes/bo", `{"volume":"nfs"}`)
+      } else {
+        other.put("/report", report_json("ann:100005:10\nbo:oops\n", ["nfs"], [100_006]))
+      }
+    })
+
+    // This conflicts with the secret.
+    report(agent, "ann:100000:10\nbo:200000:10\ncy:oops\n", ["nfs"], [100_001])
   })
 }
 
