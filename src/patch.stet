@@ -32,7 +32,12 @@ pub fn rewrite(file: Str, wanted: [Entry]) -> Patch {
 
     if outdated.has(index) and line.meaning is :entry(Entry { user, range: from }) {
       to = spare.get_or_insert(user, []).pop()
-      if to is some(range) { lines.push(Entry { user, range }.line()) }
+      if to is some(range) {
+        lines.push(Entry { user, range }.line())
+      } else if index == old_lines.size - 1 {
+        lines.push(end_of_file())  // The line above keeps its break, or a blank one would be lost.
+      }
+
       changes.push(Change { user, line: index + 1, from, to })
     } else {
       lines.push(line)
@@ -57,5 +62,8 @@ pub fn rewrite(file: Str, wanted: [Entry]) -> Patch {
 fn append(edit lines: List<Line>, take line: Line) {
   if lines.last() is some(last) and last.text.is_empty() { _ = lines.pop() }
   lines.push(line)
-  lines.push(Line { text: "", meaning: :remark })
+  lines.push(end_of_file())
 }
+
+// What follows a file's last line break.
+fn end_of_file() -> Line { Line { text: "", meaning: :remark } }

@@ -30,3 +30,9 @@ test "a repeated line is removed, and listed as a change" {
   expect patch.changes
     == [Change { user: "ann", line: 2, from: Range { start: 1, count: 1 }, to: none }]
 }
+
+test "a blank line stays when the last line is removed, even if that had no line break" {
+  file = each("ann:1:1\n\nann:1:1", "ann:1:1\n\nann:1:1\n")
+  expect rewritten(file, "ann:1:1").text == "ann:1:1\n\n"
+  expect rewritten(file, "ann:1:1\nbo:5:1").text == "ann:1:1\n\nbo:5:1\n"
+}

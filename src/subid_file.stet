@@ -150,17 +150,24 @@ pub fn entries(file: Str) -> List<Entry> {
   found
 }
 
-// The malformed lines and the remarks, apart from empty ones.
+// A file's last line break ends a line, and doesn't begin another.
+spec fn lines_in(file: [u8]) -> [List<u8>] {
+  parts = file.parts('\n')
+  if parts[parts.size - 1].size == 0 { parts[..parts.size - 1] } else { parts }
+}
+
+// The malformed lines and the remarks.
 pub fn other_lines(file: Str) -> List<Text> {
   claim result.map(line => line.bytes)
-    == file.parts('\n').filter(line => line.size > 0 and (is_remark(line) or is_malformed(line)))
+    == lines_in(file).filter(line => is_remark(line) or is_malformed(line))
 
-  var found = List<Text>()
-  for done, line in file.split('\n').list() {
+  var lines = file.split('\n').list(), found = List<Text>()
+  if lines.last() is some(last) and last.is_empty() { _ = lines.pop() }
+  for done, line in lines {
     invariant found.map(it => it.bytes)
-      == file.parts('\n')[..done].filter(it => it.size > 0 and (is_remark(it) or is_malformed(it)))
+      == lines_in(file)[..done].filter(it => is_remark(it) or is_malformed(it))
 
-    if not line.is_empty() and meaning_of(line) is not :entry(_) { found.push(line) }
+    if meaning_of(line) is not :entry(_) { found.push(line) }
   }
 
   found
