@@ -1,5 +1,5 @@
 import random
-import ./samples { crowded_fleet, fleet_of, host }
+import ./samples { crowded_fleet, fleet_of, host, ragged_fleet }
 
 fn found_in(take hosts: List<Host>) -> List<Text> {
   find(fleet_of(hosts)).map(it => "{it.user else "?"} {it.host} {it.kind.name} {it.line else 0}")
@@ -46,7 +46,7 @@ fn ranges_of(on: Host, user: Str) -> List<Range> {
 
 test "conflicts match a comparison of every pair of lines and hosts" (seed: u64) {
   var rng = random.new(seed)
-  fleet = crowded_fleet(edit rng)
+  fleet = if each(false, true) { ragged_fleet(edit rng, 0) } else { crowded_fleet(edit rng) }
   found = find(fleet)
   for each_host in fleet.hosts {
     lines = subid_file.parse(each_host.file)
@@ -70,4 +70,24 @@ test "conflicts match a comparison of every pair of lines and hosts" (seed: u64)
     expect found.any(it => it.user == user and it.kind is :mismatch | :missing)
       == grants.any(ranges => ranges != grants[0])
   }
+
+  // Just the right hosts are blamed, and each only once.
+  var blamed = List<Text>()
+  for user, volume in fleet.homes {
+    mounting = fleet.hosts.filter(it => it.volumes.has(volume))
+    grants = mounting.map(it => ranges_of(it, user)).filter(ranges => not ranges.is_empty())
+    for on in mounting {
+      own = ranges_of(on, user)
+      votes = grants.count(ranges => ranges == own)
+      if grants.any(other => other != own and grants.count(ranges => ranges == other) >= votes) {
+        blamed.push("{user} {on.name} {if own.is_empty() { "missing" } else { "mismatch" }}")
+      }
+    }
+  }
+
+  expect found
+      .filter(it => it.kind is :mismatch | :missing)
+      .map(it => "{it.user else "?"} {it.host} {it.kind.name}")
+      .sorted()
+    == blamed.sorted()
 }

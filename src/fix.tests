@@ -2,8 +2,9 @@
 import random
 import ./conflicts
 import ./fleet { Host }
+import ./patch { Change }
 import ./ranges { Range }
-import ./samples { crowded_fleet, fleet_of, host }
+import ./samples { crowded_fleet, fleet_of, host, ragged_fleet }
 
 fn files_after(take hosts: List<Host>) -> List<Text> {
   propose(fleet_of(hosts), 10).patches.map(it => it?.text else "left out")
@@ -51,18 +52,53 @@ fn may_have(fleet: Fleet, on: Host, user: Str, id: Int, first_free: Int) -> Bool
 
 test "a fix ends every conflict, harms no container, and is stable" (seed: u64) {
   var rng = random.new(seed)
-  before = crowded_fleet(edit rng)
-  first_free = Id(each(0, 10, 25))
+  expect_good_fix(crowded_fleet(edit rng), Id(each(0, 10, 25)))
+}
+
+test "so does one for users with several lines, at either end of the ids" (seed: u64) {
+  var rng = random.new(seed)
+  lowest = each(0, ranges.id_limit - 120)
+  expect_good_fix(ragged_fleet(edit rng, lowest), Id(lowest + rng.below(3) * 20))
+}
+
+// Makes the changes as someone would by hand.
+fn lines_after(file: Str, changes: [Change]) -> List<Text> {
+  var lines = List<Text>()
+  for index, line in lines_of(file) {
+    if changes.first_where(it => it.line == index + 1) is some(change) {
+      expect change.from is some(from) and line == "{change.user}:{from.start}:{from.count}"
+      if change.to is some(to) { lines.push("{change.user}:{to.start}:{to.count}") }
+    } else {
+      lines.push(line)
+    }
+  }
+
+  for change in changes.filter(it => it.line is none) {
+    to = change.to else panic("a line that's added has a range")
+    lines.push("{change.user}:{to.start}:{to.count}")
+  }
+
+  lines
+}
+
+fn lines_of(file: Str) -> List<Text> {
+  if file.is_empty() { [] } else { file.trim_suffix("\n").split('\n').map(line => Text(line)) }
+}
+
+fn expect_good_fix(before: Fleet, first_free: Id) {
   fix = propose(before, first_free)
   expect fix.refusals.is_empty() == fix.patches.all(it => it is not none)
 
   var after = fleet_of([])
   for index, old_host in before.hosts {
-    text = fix.patches[index]?.text else continue
+    Patch { text, changes } = fix.patches[index] else continue
+    expect lines_of(text) == lines_after(old_host.file, changes)
     after.hosts.push(Host { ..old_host, file: text })
     for user in users {
       (had, has) = (ids_of(old_host.file, user), ids_of(text, user))
       expect old_host.in_use.all(id => has.has(id) or not had.has(id))
+      expect has.is_empty()
+        == peers(before, old_host, user).all(it => ids_of(it.file, user).is_empty())
       expect has.all(id => may_have(before, old_host, user, id, first_free))
       busy = entries(old_host.file)
         .filter(it => it.user == user and not it.range.select(old_host.in_use).is_empty())

@@ -34,3 +34,32 @@ pub fn crowded_fleet(edit rng: random.Rng) -> Fleet {
 
   fleet_of(hosts)
 }
+
+// Draws a fleet in which users have several lines, files have blank ones, and more containers run.
+// Its ids are the 120 from `lowest`, so that they can be the first or the last of all.
+pub fn ragged_fleet(edit rng: random.Rng, lowest: Int) -> Fleet {
+  var hosts = List<Host>(), lines = List<Text>()
+  for index in 0..1 + rng.below(4) {
+    // A host is often a copy of the last one, with a few edits.
+    lines.retain(_ => rng.below(4) > 0)
+    for _ in 0..rng.below(6) {
+      user = ["ann", "ann", "bo", "cy", "di"][rng.below(5)]
+      range = if rng.below(2) == 0 {
+        "{lowest + rng.below(20) * 6}:6"
+      } else {
+        "{lowest + rng.below(109)}:{1 + rng.below(12)}"
+      }
+
+      lines.push("{user}:{range}")
+      if rng.below(6) == 0 { lines.push(["", " ", "# remark", "ann:1:1\r"][rng.below(4)]) }
+    }
+
+    rng.shuffle(edit lines)
+    in_use = List.filled_by(rng.below(9), _ => Id(lowest + rng.below(120)))
+    volumes: List<Text> = ["nfs", "lab"]
+    on = host("h{index}", "", in_use, volumes.filter(_ => rng.below(3) > 0))
+    hosts.push(Host { ..on, file: lines.join("\n") + ["", "\n"][rng.below(2)] })
+  }
+
+  fleet_of(hosts)
+}
