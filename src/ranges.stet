@@ -53,7 +53,7 @@ pub fn find_overlap(sorted: [Range], wanted: Range) -> Int? {
 
 // Returns the ids that are in the range.
 pub fn Range.select(self, sorted_ids: [Id]) -> [Id] {
-  require sorted_ids.is_sorted()
+  proved require sorted_ids.is_sorted()  // Testing this at each call would take quadratic time.
   claim every id in sorted_ids {
     if @start <= id < @start + @count {
       result.has(id) and result[0] <= id <= result[result.size - 1]

@@ -63,40 +63,85 @@ pub fn gives_no_reserved_id(
       every new in after[i] { may_have(fleet, before, i, new, first_free) }
     }
 
-    at_stake = after[index].filter(new => {
-      new.range.start < first_free or not new.range.select(host.in_use).is_empty()
-    })
-
+    at_stake = with_reserved_ids(after[index], host.in_use, first_free)
     users = Set.of(at_stake.map(new => new.user))
     here = ids_by_user(before[index].filter(entry => users.has(entry.user)))
+    prove every user: Text {
+      every id: Int {
+        if holds(here, user, id) { gives(before[index], user, id) }
+      }
+    }
+
     for done, new in at_stake {
       invariant every it in at_stake[..done] { may_have(fleet, before, index, it, first_free) }
 
-      low_end = min(new.range.end(), first_free)
-      if new.range.start < low_end and not has_all(here, new.user, new.range.start, low_end) {
-        return false
-      }
-
-      for id in new.range.select(host.in_use) {
-        if has_all(here, new.user, id, id + 1) { continue }
-        if not fleet.is_home_on(host, new.user) or not has_all(at_home, new.user, id, id + 1) {
-          return false
-        }
-      }
+      if not has_low_ids(here, new, first_free) { return false }
+      is_home = fleet.is_home_on(host, new.user)
+      if not has_owned_ids(here, at_home, is_home, new, host.in_use) { return false }
     }
   }
 
   true
 }
 
-fn has_all(by_user: Map<Text, IdSet>, user: Str, start: Int, end: Int) -> Bool {
-  by_user.get(user) is some(ids) and ids.has_all(start, end)
+// The entries that have a low id, or one that's in use. Most have neither.
+fn with_reserved_ids(lines: [Entry], in_use: [Id], first_free: Id) -> List<Entry> {
+  proved require in_use.is_sorted()
+  claim every new in lines {
+    result.has(new)
+      or (new.range.start >= first_free and every id in in_use { not has_id(new.range, id) })
+  }
+
+  lines.filter(new => new.range.start < first_free or not new.range.select(in_use).is_empty())
+}
+
+spec fn holds(by_user: Map<Text, IdSet>, user: Str, id: Int) -> Bool {
+  by_user.get(user) is some(ids) and ids.has(id)
+}
+
+fn holds_all(by_user: Map<Text, IdSet>, user: Str, start: Int, end: Int) -> Bool {
+  claim if result {
+    every id in start..end { holds(by_user, user, id) }
+  }
+
+  start >= end or (by_user.get(user) is some(ids) and ids.has_all(start, end))
+}
+
+fn has_low_ids(here: Map<Text, IdSet>, new: Entry, first_free: Id) -> Bool {
+  claim if result {
+    every id in 0..first_free {
+      if has_id(new.range, id) { holds(here, new.user, id) }
+    }
+  }
+
+  holds_all(here, new.user, new.range.start, min(new.range.end(), first_free))
+}
+
+fn has_owned_ids(
+  here: Map<Text, IdSet>,
+  at_home: Map<Text, IdSet>,
+  is_home: Bool,
+  new: Entry,
+  in_use: [Id],
+) -> Bool {
+  proved require in_use.is_sorted()
+  claim if result {
+    every id in in_use {
+      if has_id(new.range, id) {
+        holds(here, new.user, id) or (is_home and holds(at_home, new.user, id))
+      }
+    }
+  }
+
+  new.range.select(in_use).all(id => {
+    holds_all(here, new.user, id, id + 1) or (is_home and holds_all(at_home, new.user, id, id + 1))
+  })
 }
 
 fn ids_by_user(lines: [Entry]) -> Map<Text, IdSet> {
-  claim every user, ids in result {
+  claim every user: Text {
     every id: Int {
-      if ids.has(id) { gives(lines, user, id) }
+      if holds(result, user, id) { gives(lines, user, id) }
     }
   }
 
@@ -118,9 +163,9 @@ fn ids_by_user(lines: [Entry]) -> Map<Text, IdSet> {
 
 fn ids_at_home(fleet: Fleet, before: [List<Entry>]) -> Map<Text, IdSet> {
   require before.size == fleet.hosts.size
-  claim every user, ids in result {
+  claim every user: Text {
     every id: Int {
-      if ids.has(id) { has_at_home(fleet, before, user, id) }
+      if holds(result, user, id) { has_at_home(fleet, before, user, id) }
     }
   }
 
