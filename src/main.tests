@@ -295,6 +295,46 @@ test "containers that block a fix are named, and each file is pinned by its own 
   })
 }
 
+test "a user is blocked by the system's ids, by a stray one, or for want of room" with scenarios {
+  with_server(() => {
+    boss = log_in("boss")
+    set_home(boss, "ann", "nfs")
+    report(enroll(boss, "a"), "ann:0:65536\n", ["nfs"], [0, 5])
+    report(enroll(boss, "b"), "", ["nfs"])
+    report(enroll(boss, "c"), "bo:100000:10\ncy:100000:4294867295\n", [], [200_000])
+    report(enroll(boss, "d"), "di:100000:10\ned:100005:10\n", [], [100_000, 100_014, 100_015])
+
+    fix = boss.get("/fix")
+    expect fix.int_at("blocked.size") == 3 and fix.int_at("left_out.size") == 4
+    expect fix.json_at("files") == "[]"
+    expect fix.text_at("blocked.0.reason")
+      == "needs at least 65536 ids, including ids 0 to 5 for running containers, but that would take in 5, which is below FIRST_FREE_ID or is a container's outside any range"
+    expect fix.json_at("blocked.1")
+      == `{"user":"bo","file":"subuid","running_on":[],"reason":"needs a new range of 10 ids, but no run of unused ids is that long"}`
+    expect fix.text_at("blocked.2.user") == "di"
+  })
+}
+
+test "a new file names the report that it was made from, and the file that it replaces"
+    with scenarios {
+  with_server(() => {
+    boss = log_in("boss")
+    (a, b) = (enroll(boss, "a"), enroll(boss, "b"))
+    report(a, "")
+    wait(1h)
+    subgid = "ann:100000:10\nbo:100000:10\n"
+    sent = Report { subuid: "ann:100000:10\n", subgid, volumes: [], uids: [], gids: [] }
+    expect b.put("/report", json.encode(sent)).status() == 200
+    wait(1h)
+
+    fix = boss.get("/fix")
+    expect fix.int_at("files.size") == 1
+    expect fix.text_at("files.0.reported_at") == boss.get("/hosts/b").text_at("reported_at")
+    expect fix.text_at("files.0.replaces_sha256")
+      == "3123756920902ad17db4288e7050de8dde23e91717cddcb846ad91482803dcce"
+  })
+}
+
 test "new ranges start at FIRST_FREE_ID" with scenarios {
   with_server(() => {
     boss = log_in("boss")

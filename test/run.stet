@@ -17,7 +17,7 @@ data Report is Json {
 
 data Conflicts is Json { total: Int }
 data NewFile is Json { host: Text, file: Text, text: Text }
-data Fix is Json { files: List<NewFile>, blocked: List<json.RawJson> }
+data Fix is Json { files: List<NewFile>, blocked: List<json.RawJson>, left_out: List<json.RawJson> }
 
 const host_count = 200
 const user_count = 1_000
@@ -124,5 +124,13 @@ fn main() {
   }
 
   if admin.get_json<Conflicts>("/conflicts?host=large").total != 0 { panic("conflicts are left") }
+
+  // One container's id is in two users' ranges, and their homes link every host but the large one.
+  report(enroll(admin, url, "stuck"), fleet_file(0), "nfs", [start_of(1)])
+  stuck = ask_for_fix(admin)
+  if stuck.blocked.size != 2 or stuck.left_out.size != (host_count + 1) * 2 {
+    panic("the wrong hosts are left out")
+  }
+
   if exec.stop(server, :term, 10s) is not :exited(0) { panic("the server didn't stop cleanly") }
 }
