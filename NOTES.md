@@ -5,6 +5,7 @@
   user with no recorded home is local to each host.
 - **May a range in use move?** "Never shrink" is read as: its count doesn't go down, and it keeps
   every id that a running container owns. So a fix may slide it, giving up ids that nothing owns.
+  One range may replace several in use, if it has as many ids as they have between them.
 - **Should a range grow without limit?** If a shared user has containers running in two distant
   ranges, the only range that follows the rules spans both, and idle users in between have to move.
   The fix proposes that. Stopping one host's containers first gives a smaller one.
@@ -20,12 +21,15 @@
 5. A fix never takes an id from my running container, and never shrinks a range that I'm using.
 6. Only a host's own key can report for it, and only administrators see the fleet.
 7. A report that was acknowledged survives a crash.
+8. A fix never gives me a reserved id (see below).
+9. A fix leaves my host out only if a user is blocked on it, or on one that shared homes link it to.
 
 ## Other rules
 Files and reports
-- A blank line, or one that starts with #, is kept and isn't a conflict.
+- A blank line, or one that starts with #, is kept and isn't a conflict, even if it ends in CR. A
+  line of nothing but white space is blank.
 - A number is plain decimal, with no sign, space or leading zero, since tools disagree about 010. A
-  count is at least 1, the highest id is 4294967294, and a line that ends in CR is malformed.
+  count is at least 1, the highest id is 4294967294, and any other line that ends in CR is malformed.
 - A name has 1 to 255 bytes, with no space or control character. Names and volumes are compared
   exactly, so `ann` and her numeric uid are two users.
 - A malformed line grants no range.

@@ -67,31 +67,65 @@ A fix is only as fresh as the reports. Before you push a file, look at its `repo
 that the host's copy still has the hash `replaces_sha256`. A user whose range moves still has files
 on disk under the old ids, and their ownership is yours to change.
 
-With 1,000 hosts of 1,000 users, a fix took 3 s and 220 MB with a line wrong in each file, and 5 s
-and 850 MB with every line wrong. A request may use 2 GiB and a minute of CPU time.
+With 1,000 hosts of 1,000 users, a fix took 4 s and 280 MB with a line wrong in each file, and 5 s
+and 650 to 850 MB with every line wrong. A request may use 2 GiB and a minute of CPU time.
 
 ## What's proved and what's tested
 
-**Proved**, for any text:
-- Parsing a file and writing it back gives the same text.
-- Each line that the parser finds malformed is in the list of bad lines, with its number and text.
+The proofs cover calls that return. Those about stored data take the store's word for what it holds.
 
-**Checked on every call.** The planner isn't proved. It's proved that a fix is returned only after a
-check that guarantees these rules, and if the check fails, the request gets a 500.
-- No two ranges in a proposed file overlap.
+**Proved** about files and conflicts:
+- Parsing a file and writing it back gives the same text.
+- A line is read as an entry just when it's exactly that `name:start:count`, and is passed over just
+  when it's blank or a comment. Every other line is malformed. The reason given is only tested.
+- The fleet that's checked has each host that has reported, once, with its volumes, its `uids`
+  beside subuid and its `gids` beside subgid. It has no other host, and just the recorded homes.
+- Each malformed line of a stored report is among the conflicts, with its host, file, number and
+  text, unless the filter names a user or another host. That stops at the list of rows, before it's
+  paged or written as JSON or CSV.
+- The `malformed` list for one file, in a receipt or a fix, has just its malformed lines.
+
+**Checked on every fix.** The planner isn't proved. It's proved that a fix is returned only after
+checks that guarantee these rules, and if one fails, the request gets a 500. On each host that isn't
+left out:
+- No two ranges overlap.
 - If one host that mounts a user's home gives them a range, so does every other.
-- For each range in use, its user has one that's as large, and has every id that a running container
-  owns in it. A user whose ranges are idle keeps at least one.
-- Malformed lines and comments are all still there, in order.
+- For each range in use, its user has one with every id that a running container owns in it, so no
+  such id passes to another user. The new range has as many ids as all the ranges in use that it
+  replaces. A user whose ranges are idle keeps at least one.
+- An id below `FIRST_FREE_ID` goes only to a user who has it on that host. An id that a container
+  owns goes only to a user who has it there, or on a host that shares their home with that one.
+- Malformed lines, comments and blank lines are all still there, in order.
+
+And of the hosts that are left out:
+- They're just those where a user is blocked, and those that shared homes link to them.
+- Each has an overlap, a mismatch or a missing range, or is linked to a host that does. So where
+  there's no such conflict, nobody is blocked. Where there is one, a fix that gave up too soon would
+  pass the checks, and only tests guard against that.
+
+**Proved** about the fix that's sent, up to the record that's written as JSON:
+- Each host gets the text that passed those checks, or has exactly that text already, or is listed in
+  `left_out` and sent nothing. So the rules hold of the fleet as it stands once the files are pushed.
+- Each user that the planner blocks is in `blocked`.
+
+**Proved** about the routes:
+- Each one but `POST /login` and `GET /healthz` is declared to need a session or a key. Which of
+  those it takes is only tested.
+- None removes a host and leaves its report.
+
+**Checked by the store at every change:** only a host's own key writes its report.
 
 **Only tested:**
-- Which lines count as malformed, and reading the name and numbers from the others.
-- Finding conflicts, which is compared with a slow model on random fleets.
-- That a fix ends every conflict but malformed lines, hands out no reserved id (NOTES.md), and
-  changes nothing when it's asked for again. That a user with several ranges in use keeps as many ids
-  in all. That with one line for each user, running containers block a fix only if a full search
-  finds none. These also run on random fleets.
-- Getting reports from the store to those functions, and their answers into JSON and CSV.
-- Who may call each route, and that an acknowledged report survives crashes and disk faults.
-
-The store also checks at every change that only a host's own key writes its report.
+- Finding overlaps, mismatches and missing ranges, and which hosts are blamed. That's compared with a
+  slow model on random fleets.
+- That the planner's fixes pass the checks, end every conflict but malformed lines, give no range to
+  a user who has none, and change nothing when they're asked for again. That a file's `changes` turn
+  its old text into the new. That with one line for each user, running containers block a fix only
+  if a full search finds none. These also run on random fleets.
+- Which range a user gets, and a fix's `reason`, `running_on`, `reported_at`, `replaces_sha256` and
+  `unreported`.
+- That a report is stored as it was sent, that the routes pass the stored data and `FIRST_FREE_ID` to
+  the proved functions, and that their answers reach the JSON and the CSV.
+- Who may call each route, and that no reply to an agent or a stranger depends on another host's
+  report or on the homes.
+- That an acknowledged report survives crashes and disk faults.
