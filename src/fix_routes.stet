@@ -161,7 +161,6 @@ fn part_for(state: State, file: FileKind, first_free_id: Id) -> FixResponse {
   proposed = fix.propose(fleet, first_free_id)
   var response = FixResponse { files: [], blocked: [], left_out: [], unreported: [] }
   for index, host in fleet.hosts {
-    invariant response.is_only_about(file)
     invariant every i in 0..index { response.delivers(fleet.hosts[i], file, proposed.patches[i]) }
     invariant every it in response.files {
       any i in 0..index { it.host == fleet.hosts[i].name }

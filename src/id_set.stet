@@ -23,7 +23,7 @@ pub fn IdSet.of(all: [Range]) -> IdSet {
   var sorted = copy all, runs = List<Range>()
   sorted.sort_by_int(range => range.start)
   for done, range in sorted {
-    invariant are_spaced(runs)
+    invariant are_spaced(runs)  // So only the last run can touch the next range.
     invariant every run in runs {
       every later in sorted[done..] { run.start <= later.start }
     }
@@ -61,7 +61,6 @@ pub fn IdSet.size(self) -> Int {
 
     prove every id in end..run.start { not @has(id) }
     prove range_list(end, run.start).count(id => @has(id)) == 0
-    prove every id in run.start..run.start + run.count { @has(id) }
     prove range_list(run.start, run.start + run.count).count(id => @has(id)) == run.count
     total += run.count
     spec end = run.start + run.count

@@ -48,8 +48,6 @@ pub fn rewrite(file: Str, wanted: [Entry]) -> Patch {
     invariant if changes.is_empty() { lines == old_lines }
 
     for range in reverse left {
-      invariant if changes.is_empty() { lines == old_lines }
-
       append(edit lines, Entry { user, range }.line())
       changes.push(Change { user, line: none, from: none, to: range })
     }

@@ -86,7 +86,6 @@ pub fn has_no_overlap(lines: [Entry]) -> Bool {
   var end = 0
   for index, range in sorted {
     invariant end == if index == 0 { 0 } else { sorted[index - 1].start + sorted[index - 1].count }
-    invariant every j in 0..index { sorted[j].start + sorted[j].count <= end }
     invariant every i in 0..index {
       every j in 0..i { are_apart(sorted[j], sorted[i]) }
     }
@@ -111,8 +110,6 @@ fn keeps_use(before: [Entry], after: [Entry], in_use: [Id]) -> Bool {
 
   var taken_over = List.filled(after.size, List<Range>())  // By each new range.
   for done, current in before {
-    invariant taken_over.size == after.size
-    invariant protects_use(before[..done], after, in_use)
     invariant every it in before[..done] {
       every at, new in after {
         if takes_over(new, it, in_use) { taken_over[at].has(it.range) }
@@ -136,16 +133,11 @@ fn keeps_use(before: [Entry], after: [Entry], in_use: [Id]) -> Bool {
   }
 
   for index, new in after {
-    invariant none_shrinks(before, after[..index], in_use)
-
     ids = IdSet.of(taken_over[index])
     if ids.size() > new.range.count { return false }
     prove every id in 0..id_limit {
       if is_taken_over(id, new, before, in_use) { ids.has(id) }
     }
-
-    prove range_list(0, id_limit).count(id => is_taken_over(id, new, before, in_use))
-      <= range_list(0, id_limit).count(id => ids.has(id))
   }
 
   true
@@ -177,8 +169,6 @@ pub fn is_same_where_shared(fleet: Fleet, after: [List<Entry>]) -> Bool {
 
   granted = granted_by_volume(fleet, after)
   for index, host in fleet.hosts {
-    invariant every j in 0..index { has_all_granted(fleet.hosts[j], after[j], granted) }
-
     if not grants_all(host, after[index], granted) { return false }
   }
 

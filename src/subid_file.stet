@@ -139,11 +139,7 @@ pub fn entries(file: Str) -> List<Entry> {
   }
 
   var found = List<Entry>()
-  for done, line in file.split('\n').list() {
-    invariant every entry: Entry {
-      found.count_of(entry) == file.parts('\n')[..done].count(it => spells(it, entry))
-    }
-
+  for line in file.split('\n').list() {
     if meaning_of(line) is :entry(entry) { found.push(entry) }
   }
 
