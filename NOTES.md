@@ -29,7 +29,8 @@ Files and reports
 - A blank line, or one that starts with #, is kept and isn't a conflict, even if it ends in CR. A
   line of nothing but white space is blank.
 - A number is plain decimal, with no sign, space or leading zero, since tools disagree about 010. A
-  count is at least 1, the highest id is 4294967294, and any other line that ends in CR is malformed.
+  count is at least 1, the highest id is 4294967294, and any other line that ends in CR is
+  malformed.
 - A name has 1 to 255 bytes, with no space or control character. Names and volumes are compared
   exactly, so `ann` and her numeric uid are two users.
 - A malformed line grants no range.

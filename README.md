@@ -104,8 +104,9 @@ And of the hosts that are left out:
   pass the checks, and only tests guard against that.
 
 **Proved** about the fix that's sent, up to the record that's written as JSON:
-- Each host gets the text that passed those checks, or has exactly that text already, or is listed in
-  `left_out` and sent nothing. So the rules hold of the fleet as it stands once the files are pushed.
+- Each host gets the text that passed those checks, or has exactly that text already, or is listed
+  in `left_out` and sent nothing. So the rules hold of the fleet as it stands once the files are
+  pushed.
 - Each user that the planner blocks is in `blocked`.
 
 **Proved** about the routes:
@@ -116,16 +117,16 @@ And of the hosts that are left out:
 **Checked by the store at every change:** only a host's own key writes its report.
 
 **Only tested:**
-- Finding overlaps, mismatches and missing ranges, and which hosts are blamed. That's compared with a
-  slow model on random fleets.
+- Finding overlaps, mismatches and missing ranges, and which hosts are blamed. That's compared with
+  a slow model on random fleets.
 - That the planner's fixes pass the checks, end every conflict but malformed lines, give no range to
   a user who has none, and change nothing when they're asked for again. That a file's `changes` turn
   its old text into the new. That with one line for each user, running containers block a fix only
   if a full search finds none. These also run on random fleets.
 - Which range a user gets, and a fix's `reason`, `running_on`, `reported_at`, `replaces_sha256` and
   `unreported`.
-- That a report is stored as it was sent, that the routes pass the stored data and `FIRST_FREE_ID` to
-  the proved functions, and that their answers reach the JSON and the CSV.
+- That a report is stored as it was sent, that the routes pass the stored data and `FIRST_FREE_ID`
+  to the proved functions, and that their answers reach the JSON and the CSV.
 - Who may call each route, and that no reply to an agent or a stranger depends on another host's
   report or on the homes.
 - That an acknowledged report survives crashes and disk faults.
