@@ -169,3 +169,9 @@ test "with one line for each user, a fix is refused only if a full search finds 
 
   expect propose(fleet, 10).refusals.is_empty() == can_meet(demands, [])
 }
+
+test "a range below the first free id stays, when one host's copy of it is longer" {
+  in_use = Id(each(3, 99))
+  (good, longer) = (host("a", "ann:2:4", [in_use]), host("c", "ann:2:6"))
+  expect files_after([good, good, longer]) == ["ann:2:4\n", "ann:2:4\n", "ann:2:4\n"]
+}
