@@ -113,7 +113,7 @@ fn expect_good_fix(before: Fleet, first_free: Id) {
 // A user's range in use, with every range that would do in its place.
 data Demand { hosts: List<Text>, options: List<Range> }
 
-fn demand_of(fleet: Fleet, user: Str, hosts: [Host]) -> Demand? {
+fn demand_of(fleet: Fleet, user: Str, hosts: [Host], first_free: Int) -> Demand? {
   var owned = List<Int>(), size = 0
   for on in hosts {
     ids = ids_of(on.file, user)
@@ -128,7 +128,7 @@ fn demand_of(fleet: Fleet, user: Str, hosts: [Host]) -> Demand? {
   var options = List<Range>()
   for start in max(high + 1 - count, 0)..=low {
     ids = List.filled_by(count, offset => start + offset)
-    if hosts.all(on => ids.all(id => may_have(fleet, on, user, id, 10))) {
+    if hosts.all(on => ids.all(id => may_have(fleet, on, user, id, first_free))) {
       options.push(Range { start, count })
     }
   }
@@ -152,6 +152,7 @@ fn can_meet(demands: [Demand], chosen: [Range]) -> Bool {
 test "with one line for each user, a fix is refused only if a full search finds none" (seed: u64) {
   var rng = random.new(seed)
   var fleet = crowded_fleet(edit rng)
+  first_free = Id(each(10, 25, 70))
   for edit on in fleet.hosts {
     var seen = Set<Text>()
     on.file = entries(on.file).filter(it => seen.add(it.user)).map(it => it.line().text).join("\n")
@@ -161,17 +162,51 @@ test "with one line for each user, a fix is refused only if a full search finds 
   for on in fleet.hosts {
     for user in users {
       hosts = peers(fleet, on, user)
-      if hosts[0].name == on.name and demand_of(fleet, user, hosts) is some(demand) {
+      if hosts[0].name == on.name and demand_of(fleet, user, hosts, first_free) is some(demand) {
         demands.push(demand)
       }
     }
   }
 
-  expect propose(fleet, 10).refusals.is_empty() == can_meet(demands, [])
+  expect propose(fleet, first_free).refusals.is_empty() == can_meet(demands, [])
 }
 
 test "a range below the first free id stays, when one host's copy of it is longer" {
   in_use = Id(each(3, 99))
   (good, longer) = (host("a", "ann:2:4", [in_use]), host("c", "ann:2:6"))
   expect files_after([good, good, longer]) == ["ann:2:4\n", "ann:2:4\n", "ann:2:4\n"]
+}
+
+// Draws a file with this many of Ann's ranges, which are apart and often touch.
+fn lines_of_ann(edit rng: random.Rng, count: Int) -> Text {
+  var lines = "", start = 10
+  for _ in 0..count {
+    start += [0, 0, 2, 20][rng.below(4)]
+    size = [5, 10, 20][rng.below(3)]
+    lines.add("ann:{start}:{size} ")
+    start += size
+  }
+
+  lines
+}
+
+test "an idle user keeps what most hosts agree on, unless it has a reserved id" (seed: u64) {
+  var rng = random.new(seed)
+  first_free = Id(each(10, 25, 200))
+  usual = host("usual", lines_of_ann(edit rng, 1))
+  var hosts = List.filled(3, usual)
+  for _ in 0..1 + rng.below(2) {
+    hosts.push(host("drifted", lines_of_ann(edit rng, rng.below(2))))
+  }
+
+  rng.shuffle(edit hosts)
+
+  fleet = fleet_of(hosts)
+  fix = propose(fleet, first_free)
+  for entry in entries(usual.file) {
+    ids = ids_of(entry.line().text, "ann")
+    if hosts.all(on => ids.all(id => may_have(fleet, on, "ann", id, first_free))) {
+      expect fix.patches.all(it => entries_in(it).has(entry))
+    }
+  }
 }
