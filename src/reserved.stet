@@ -7,13 +7,20 @@ import ./blocks { Block, Held }
 import ./fleet { Account, Host }
 import ./ranges { Id, Range, id_limit }
 
-// `strays` has a sorted list for each host.
-pub data Reserved { first_free: Id, strays: List<List<Range>> }
+pub data Reserved {
+  first_free: Id,
+  strays: List<List<Range>>,                 // A sorted list for each host.
+  everywhere: Map<(Text, Size), List<Range>>,  // By an account's user and first host.
+}
 
 pub fn find(hosts: [Host], accounts: [Account], first_free: Id) -> Reserved {
   var granted = List.filled(hosts.size, List<Range>())
+  var everywhere = Map<(Text, Size), List<Range>>()
   for account in accounts {
     for holding in account.holdings { granted[holding.host].push(holding.range) }
+    if account.holdings.any(holding => holding.range.start < first_free) {
+      everywhere[(account.user, account.hosts[0])] = given_by_every_host(account)
+    }
   }
 
   strays = List.filled_by(hosts.size, index => {
@@ -22,12 +29,40 @@ pub fn find(hosts: [Host], accounts: [Account], first_free: Id) -> Reserved {
     owned.filter(id => ranges.find_overlap(covered, id) is none)
   })
 
-  Reserved { first_free, strays }
+  Reserved { first_free, strays, everywhere }
+}
+
+// The ids that all the account's hosts give its user, on whichever lines. No two runs touch.
+fn given_by_every_host(account: Account) -> List<Range> {
+  var steps = Map<Int, Int>()  // How many more hosts give each id than give the one below it.
+  for own in account.holdings.chunks_by(holding => holding.host) {
+    for range in ranges.merged(own.map(holding => holding.range)) {
+      steps.get_or_insert(range.start, 0) += 1
+      steps.get_or_insert(range.end(), 0) -= 1
+    }
+  }
+
+  var runs = List<Range>(), givers = 0, from = 0
+  for (id, step) in steps.map((id, step) => (id, step)).sorted() {
+    if step == 0 { continue }
+    if givers == account.hosts.size { runs.push(ranges.between(from, id)) }
+    givers += step
+    from = id
+  }
+
+  runs
+}
+
+// Has each id below `first_free` that the block may keep.
+fn Reserved.exempt_for(self, block: Block) -> [Range] {
+  @everywhere.get((block.user, block.hosts[0])) else return []
 }
 
 // Whether a block may take a range that some of its hosts give it now.
 pub fn Reserved.lets_keep(self, block: Block, held: Held) -> Bool {
-  held.range.start >= @first_free or block.is_on_every_host(held)
+  if held.range.start >= @first_free { return true }
+  run = range_with(@exempt_for(block), held.range.start) else return false
+  run.end() >= min(held.range.end(), @first_free)
 }
 
 // The ids from `low` up to `high`, which isn't included.
@@ -37,10 +72,7 @@ pub data Window { low: Int, high: Int }
 // is just above it.
 pub fn Reserved.window(self, block: Block, core: Range) -> Window {
   var window = Window { low: 0, high: id_limit }
-  if @first_free > 0 {
-    everywhere = block.held.filter(held => block.is_on_every_host(held)).map(held => held.range)
-    window.narrow(core, [ranges.between(0, @first_free)], ranges.merged(everywhere))
-  }
+  if @first_free > 0 { window.narrow(core, [ranges.between(0, @first_free)], @exempt_for(block)) }
 
   anywhere = ranges.merged(block.held.map(held => held.range))
   for host in block.hosts { window.narrow(core, @strays[host], anywhere) }

@@ -14,6 +14,11 @@ test "a block can't grow into the system's ids" {
   expect window_in([host("a", "ann:5:10", [12]), host("b", "ann:5:10")]) == (5, id_limit)
 }
 
+test "a block may have the system ids that every host gives its user, on any line" {
+  expect window_in([host("a", "ann:2:3 ann:5:2", [3]), host("b", "ann:1:5 ann:4:4")]) == (2, 7)
+  expect window_in([host("a", "ann:2:3 ann:6:2", [3]), host("b", "ann:0:10")]) == (2, 5)
+}
+
 test "a system id that one host gives doesn't spread" {
   expect window_in([host("a", "ann:0:20", [15]), host("b", "")]) == (10, id_limit)
   expect window_in([host("a", "ann:0:20", [3]), host("b", "")]) == (4, 4)
