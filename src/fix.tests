@@ -210,3 +210,11 @@ test "an idle user keeps what most hosts agree on, unless it has a reserved id" 
     }
   }
 }
+
+test "one host's edits don't cost a user a range that all the others agree on" {
+  (two, one) = (host("b", "ann:10:10 ann:20:10"), host("b", "ann:10:10"))
+  expect files_after([host("a", "ann:10:20 ann:90:1"), two, two])
+    == List.filled(3, Text("ann:10:10\nann:20:10\n"))
+  expect files_after([host("a", "ann:10:4 ann:14:6"), one, one])
+    == List.filled(3, Text("ann:10:10\n"))
+}
