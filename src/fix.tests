@@ -193,10 +193,10 @@ fn lines_of_ann(edit rng: random.Rng, count: Int) -> Text {
 test "an idle user keeps what most hosts agree on, unless it has a reserved id" (seed: u64) {
   var rng = random.new(seed)
   first_free = Id(each(10, 25, 200))
-  usual = host("usual", lines_of_ann(edit rng, 1))
+  usual = host("usual", lines_of_ann(edit rng, 1 + rng.below(3)))
   var hosts = List.filled(3, usual)
   for _ in 0..1 + rng.below(2) {
-    hosts.push(host("drifted", lines_of_ann(edit rng, rng.below(2))))
+    hosts.push(host("drifted", lines_of_ann(edit rng, rng.below(5))))
   }
 
   rng.shuffle(edit hosts)
