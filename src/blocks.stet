@@ -34,41 +34,57 @@ pub fn needed_by(account: Account, hosts: [Host]) -> List<Block> {
   [block_of(account, slots.flat_map(pieces => pieces).sorted_by(piece => piece.host), hosts)]
 }
 
-// Decides which ranges on different hosts are versions of one block. The host with the most ranges
-// sets the pattern. A range joins the one that it overlaps there, or else takes a vacant place.
+// Decides which ranges on different hosts are versions of one block. A range joins the one that it
+// overlaps in the pattern, or else takes a vacant place.
 fn match_up(account: Account) -> List<List<Piece>> {
-  by_host = account.holdings
-    .chunks_by(holding => holding.host)
-    .map(run => (run[0].host, ranges.merged(run.map(holding => holding.range))))
-  (_, pattern) = by_host.max_by(((_, own)) => own.size) else panic("every account has a line")
+  by_host = account.holdings.chunks_by(holding => holding.host).map(run => {
+    ranges.merged(run.map(holding => holding.range))
+      .map(range => Piece { host: run[0].host, range })
+  })
 
+  pattern = pattern_of(by_host)
   var slots = List.filled(pattern.size, List<Piece>())
-  for (host, own) in by_host {
-    var unmatched = List<Range>()
-    for range in own {
-      match ranges.find_overlap(pattern, range) {
-        some(slot) => slots[slot].push(Piece { host, range })
-        none => unmatched.push(range)
+  for own in by_host {
+    var unmatched = List<Piece>()
+    for piece in own {
+      match ranges.find_overlap(pattern, piece.range) {
+        some(slot) => slots[slot].push(piece)
+        none => unmatched.push(piece)
       }
     }
 
     var slot = 0
-    for range in unmatched {
-      while slots[slot].last()?.host == host { slot += 1 }
-      slots[slot].push(Piece { host, range })
+    for piece in unmatched {
+      while slots[slot].last()?.host == piece.host { slot += 1 }
+      slots[slot].push(piece)
     }
   }
 
   slots
 }
 
-// `pieces` is in order of host.
-fn block_of(account: Account, pieces: [Piece], hosts: [Host]) -> Block {
+// The most common ranges that are apart, in order, and no more of them than one host has.
+fn pattern_of(by_host: [List<Piece>]) -> List<Range> {
+  most = by_host.map(own => own.size).max() else panic("every account has a line")
+  var pattern = ranges.Layout()
+  for held in most_common_first(by_host.flat_map(own => own)) {
+    if pattern.size() < most and pattern.is_free(held.range) { pattern.add(held.range) }
+  }
+
+  pattern.in_order()
+}
+
+fn most_common_first(pieces: [Piece]) -> List<Held> {
   var holders = Map<Range, Int>()
   for piece in pieces { holders.increment(piece.range) }
-  held = holders
+  holders
     .map((range, count) => Held { range, holders: count })
     .sorted_by(it => (-it.holders, -it.range.count, it.range.start))
+}
+
+// `pieces` is in order of host.
+fn block_of(account: Account, pieces: [Piece], hosts: [Host]) -> Block {
+  held = most_common_first(pieces)
   Block { user: account.user, hosts: account.hosts, held, pin: pin_of(pieces, hosts) }
 }
 

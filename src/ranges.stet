@@ -1,5 +1,6 @@
 // Runs of user or group ids.
 import json { Json }
+import sorted { SortedMap }
 
 // One past the highest id. The kernel takes 2^32 - 1 to mean "no id".
 pub const id_limit = 4_294_967_295
@@ -46,10 +47,25 @@ pub fn merged(all: [Range]) -> List<Range> {
 }
 
 // Returns the position of the first range that overlaps `wanted`. They have to be sorted and apart.
-pub fn find_overlap(sorted: [Range], wanted: Range) -> Int? {
-  at = sorted.partition_point(range => range.end() <= wanted.start)
-  if (try sorted.get(at)).overlaps(wanted) { at } else { none }
+pub fn find_overlap(apart: [Range], wanted: Range) -> Int? {
+  at = apart.partition_point(range => range.end() <= wanted.start)
+  if (try apart.get(at)).overlaps(wanted) { at } else { none }
 }
+
+// Ranges that are apart, and can be added in any order.
+pub type Layout { by_end: SortedMap<Int, Range> = SortedMap.new() }
+
+pub fn Layout.new() -> Layout { Layout {} }
+pub fn Layout.size(self) -> Int { @by_end.size }
+pub fn Layout.in_order(self) -> List<Range> { @by_end.values() }
+
+pub fn Layout.is_free(self, wanted: Range) -> Bool {
+  var above = @by_end.iter().greater_than(wanted.start)
+  not (above.next() is some(next) and next.value.overlaps(wanted))
+}
+
+// The range has to be free.
+pub fn Layout.add(edit self, range: Range) { _ = @by_end.put(range.end(), range) }
 
 // Returns the ids that are in the range.
 pub fn Range.select(self, sorted_ids: [Id]) -> [Id] {
