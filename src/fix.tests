@@ -218,3 +218,27 @@ test "one host's edits don't cost a user a range that all the others agree on" {
   expect files_after([host("a", "ann:10:4 ann:14:6"), one, one])
     == List.filled(3, Text("ann:10:10\n"))
 }
+
+test "a user's own ranges don't block them, when one host has two of them as one" {
+  expect files_after([
+    host("a", "ann:10:10 ann:20:10", [11, 21]),
+    host("b", "ann:10:10 ann:20:10"),
+    host("c", "ann:10:20", [11]),
+  ]) == List.filled(3, Text("ann:10:20\n"))
+}
+
+test "joining two of a user's ranges leaves a third alone, whether it's in use or not" {
+  three = "ann:10:10 ann:20:10 ann:90:10"
+  expect files_after([
+    host("a", "{three} di:50:10", [11, 21, 51, Id(each(5, 91))]),
+    host("b", three),
+    host("c", "ann:10:20 ann:90:10", [11, 22]),
+  ]) == ["ann:10:20\nann:90:10\ndi:50:10\n", "ann:10:20\nann:90:10\n", "ann:10:20\nann:90:10\n"]
+}
+
+test "a user with several lines keeps distant ranges in use apart" {
+  expect files_after([
+    host("a", "ann:10:10 ann:30:10 di:50:10", [11, 51]),
+    host("b", "ann:70:10", [71]),
+  ]) == ["ann:10:10\nann:30:10\ndi:50:10\nann:70:10\n", "ann:70:10\nann:10:10\nann:30:10\n"]
+}
