@@ -242,3 +242,87 @@ test "a user with several lines keeps distant ranges in use apart" {
     host("b", "ann:70:10", [71]),
   ]) == ["ann:10:10\nann:30:10\ndi:50:10\nann:70:10\n", "ann:70:10\nann:10:10\nann:30:10\n"]
 }
+
+// Puts one range in place of any two that share an id, until none do.
+fn joined(all: [Range]) -> List<Range> {
+  var apart = List<Range>()
+  for range in all {
+    touched = apart.filter(it => it.overlaps(range)) + [range]
+    apart.retain(it => not it.overlaps(range))
+    apart.push(ranges.span(touched) else panic("it has the range itself"))
+  }
+
+  apart
+}
+
+fn ranges_of(file: Str, user: Str) -> List<Range> {
+  joined(entries(file).filter(it => it.user == user).map(it => it.range))
+}
+
+fn is_in_use(on: Host, range: Range) -> Bool {
+  on.in_use.any(id => range.start <= id < range.end())
+}
+
+// What the host would have to give the user, for each of their ranges in use to stay whole.
+fn where_they_run(fleet: Fleet, on: Host, user: Str) -> List<Range> {
+  hosts = peers(fleet, on, user)
+  busy = hosts.flat_map(it => ranges_of(it.file, user).filter(range => is_in_use(it, range)))
+  if hosts.any(it => ranges_of(it.file, user).size > 1) { return joined(busy) }
+  [ranges.span(busy) else return []]
+}
+
+fn can_all_stay(fleet: Fleet, first_free: Id) -> Bool {
+  for on in fleet.hosts {
+    var taken = Set<Int>()
+    for user in users {
+      for range in where_they_run(fleet, on, user) {
+        for id in range.start..range.end() {
+          if not taken.add(id) or not may_have(fleet, on, user, id, first_free) { return false }
+        }
+      }
+    }
+  }
+
+  true
+}
+
+// Draws hosts that give Ann a few ranges each, and often agree on the last. Di has one of her own.
+fn fleet_of_ann(edit rng: random.Rng) -> Fleet {
+  last = ["", "ann:150:10 ", "ann:150:10 di:140:5"][rng.below(3)]
+  fleet_of(List.filled_by(2 + rng.below(2), index => {
+    on = host("h{index}", lines_of_ann(edit rng, 1 + rng.below(3)) + last)
+    var in_use = List<Id>()
+    for entry in entries(on.file) {
+      for _ in 0..rng.below(3) {
+        in_use.push(entry.range.start + rng.below(entry.range.count))
+      }
+    }
+
+    Host { ..on, in_use: in_use.sorted() }
+  }))
+}
+
+test "nobody is blocked if the ranges in use can stay where they are" (seed: u64) {
+  var rng = random.new(seed)
+  fleet = if each(false, true) { ragged_fleet(edit rng, 0) } else { fleet_of_ann(edit rng) }
+  first_free = Id([0, 10, 200][rng.below(3)])
+  if can_all_stay(fleet, first_free) { expect propose(fleet, first_free).refusals.is_empty() }
+}
+
+test "a range that's the same on every host isn't joined to its user's others" (seed: u64) {
+  var rng = random.new(seed)
+  fleet = fleet_of_ann(edit rng)
+  expect_good_fix(fleet, 10)
+
+  grants = fleet.hosts.map(on => ranges_of(on.file, "ann"))
+  all = grants.flat_map(own => own)
+  settled = grants[0].count(range => {
+    grants.all(own => own.has(range)) and all.all(it => it == range or not it.overlaps(range))
+  })
+
+  has_others = all.size > settled * grants.size
+  for patch in propose(fleet, 10).patches {
+    text = patch?.text else continue
+    expect ranges_of(text, "ann").size >= settled + if has_others { 1 } else { 0 }
+  }
+}
