@@ -1,7 +1,7 @@
 // Works out what each user needs from a fix. A block is one range that a fix has to give a user,
 // the same on each of the block's hosts. Most users need one block.
 import ./fleet { Account, Host }
-import ./ranges { Count, Range }
+import ./ranges { Count, Id, Range }
 
 // A range that the user has now, and how many of the block's hosts give it to them.
 pub data Held { range: Range, holders: Int }
@@ -10,6 +10,7 @@ pub data Held { range: Range, holders: Int }
 pub data Pin {
   core: Range,       // From the lowest id in use to the highest.
   min_count: Count,  // The block has to contain the core, and have at least this many ids.
+  full_count: Count,  // It gets this many if there's room.
   span: Range,       // Contains the whole of each range that's in use.
   running_on: List<Size>,
 }
@@ -17,31 +18,30 @@ pub data Pin {
 // `held` begins with the range that the most hosts give, and in a tie the largest.
 pub data Block { user: Text, hosts: List<Size>, held: List<Held>, pin: Pin? } where held.size > 0
 
-// The size that the block gets if there's room. It keeps one host's slip from shrinking the rest.
+// The size that an idle block gets. It keeps one host's slip from shrinking the rest.
 pub fn Block.usual_count(self) -> Count { @held[0].range.count }
 
 pub fn Block.is_on_every_host(self, held: Held) -> Bool { held.holders == @hosts.size }
 
 data Piece { host: Size, range: Range }
 
+fn Piece.ids_in_use(self, hosts: [Host]) -> [Id] { @range.select(hosts[@host].in_use) }
+
 pub fn needed_by(account: Account, hosts: [Host]) -> List<Block> {
-  slots = match_up(account)
-  blocks = slots.map(pieces => block_of(account, pieces, hosts))
-
-  // One host may have a single range in use where another has two. Then they can't stay apart.
-  cores = blocks.filter_map(block => block.pin?.core)
-  if ranges.merged(cores).size == cores.size { return blocks }
-  [block_of(account, slots.flat_map(pieces => pieces).sorted_by(piece => piece.host), hosts)]
-}
-
-// Decides which ranges on different hosts are versions of one block. A range joins the one that it
-// overlaps in the pattern, or else takes a vacant place.
-fn match_up(account: Account) -> List<List<Piece>> {
   by_host = account.holdings.chunks_by(holding => holding.host).map(run => {
     ranges.merged(run.map(holding => holding.range))
       .map(range => Piece { host: run[0].host, range })
   })
 
+  // A user who has just one range on each host gets just one, wherever they're running.
+  var slots = match_up(by_host)
+  if by_host.any(own => own.size > 1) { slots = regroup_by_use(slots, hosts) }
+  slots.map(pieces => block_of(account, pieces, hosts))
+}
+
+// Decides which ranges on different hosts are versions of one block. A range joins the one that it
+// overlaps in the pattern, or else takes a vacant place.
+fn match_up(by_host: [List<Piece>]) -> List<List<Piece>> {
   pattern = pattern_of(by_host)
   var slots = List.filled(pattern.size, List<Piece>())
   for own in by_host {
@@ -82,16 +82,36 @@ fn most_common_first(pieces: [Piece]) -> List<Held> {
     .sorted_by(it => (-it.holders, -it.range.count, it.range.start))
 }
 
+// Ranges in use share a block just when they overlap, so that none has to move for the sake of
+// another of its user's. An idle range that was matched with one goes along with it.
+fn regroup_by_use(slots: [List<Piece>], hosts: [Host]) -> List<List<Piece>> {
+  busy =
+    slots.map(pieces => pieces.filter(it => not it.ids_in_use(hosts).is_empty()).map(it => it.range))
+  runs = ranges.merged(busy.flat_map(own => own))
+
+  var in_use = List.filled(runs.size, List<Piece>()), idle = List<List<Piece>>()
+  for index, pieces in slots {
+    if busy[index].first() is some(first) {
+      main = ranges.find_overlap(runs, first) else panic("each range in use is in a run")
+      for piece in pieces { in_use[ranges.find_overlap(runs, piece.range) else main].push(piece) }
+    } else {
+      idle.push(pieces)
+    }
+  }
+
+  in_use.map(pieces => pieces.sorted_by(piece => piece.host)) + idle
+}
+
 // `pieces` is in order of host.
 fn block_of(account: Account, pieces: [Piece], hosts: [Host]) -> Block {
   held = most_common_first(pieces)
-  Block { user: account.user, hosts: account.hosts, held, pin: pin_of(pieces, hosts) }
+  Block { user: account.user, hosts: account.hosts, held, pin: pin_of(pieces, held[0].range, hosts) }
 }
 
-fn pin_of(pieces: [Piece], hosts: [Host]) -> Pin? {
+fn pin_of(pieces: [Piece], usual: Range, hosts: [Host]) -> Pin? {
   var busy = List<Piece>(), used = List<Range>()
   for piece in pieces {
-    ids = piece.range.select(hosts[piece.host].in_use)
+    ids = piece.ids_in_use(hosts)
     if ids.is_empty() { continue }
     busy.push(piece)
     used.push(ranges.between(ids[0], ids[ids.size - 1] + 1))
@@ -100,9 +120,15 @@ fn pin_of(pieces: [Piece], hosts: [Host]) -> Pin? {
   core = try ranges.span(used)
   by_host = busy.chunks_by(piece => piece.host)
   most_in_use = try by_host.map(run => run.sum(piece => piece.range.count)).max()
+  min_count = max(core.count, most_in_use)
+
+  // A host that has the usual range may have others that this block replaces too.
+  usual_host = (try pieces.first_where(piece => piece.range == usual)).host
+  usual_total = pieces.filter(piece => piece.host == usual_host).sum(piece => piece.range.count)
   Pin {
     core,
-    min_count: max(core.count, most_in_use),
+    min_count,
+    full_count: max(min_count, usual_total),
     span: try ranges.span(busy.map(piece => piece.range)),
     running_on: by_host.map(run => run[0].host),
   }

@@ -43,6 +43,7 @@ test "only the ids within the user's own range on that host pin a block" {
     == Pin {
       core: ranges.between(18, 22),
       min_count: 20,
+      full_count: 90,
       span: ranges.between(10, 35),
       running_on: [0, 1],
     }

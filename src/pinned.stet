@@ -104,10 +104,9 @@ fn obstacle_to(slot: Slot, neighbor: Neighbor?) -> Obstacle {
 // last one that slides as little as it can.
 fn choose(block: Block, slot: Slot) -> Range {
   Slot { pin, window, .. } = slot
-  wanted = max(pin.min_count, block.usual_count())
   fitting = (block.held.map(held => held.range) + [pin.span]).filter(range => {
     range.contains(pin.core)
-      and range.count >= wanted
+      and range.count >= pin.full_count
       and window.low <= range.start
       and range.end() <= window.high
   })
@@ -116,7 +115,7 @@ fn choose(block: Block, slot: Slot) -> Range {
   if fitting.first() is some(range) { return range }
 
   to_keep_start = pin.core.end() - max(pin.span.start, window.low)
-  count = min(max(wanted, to_keep_start), window.high - window.low)
+  count = min(max(pin.full_count, to_keep_start), window.high - window.low)
   earliest = max(window.low, pin.core.end() - count)
   latest = min(pin.core.start, window.high - count)
   Range { start: pin.span.start.clamp(earliest, latest), count }

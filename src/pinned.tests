@@ -45,6 +45,12 @@ test "the one host where a range is in use outvotes the rest, but doesn't shrink
   expect outcome_in([host("a", "ann:10:3", [12]), idle, idle]) == "ann:10:10"
 }
 
+test "a range that replaces two has as many ids as they had, if there's room" {
+  two = "ann:10:10 ann:20:10"
+  expect outcome_in([host("a", two, [20]), host("b", two), host("c", "ann:10:11", [12])])
+    == "ann:10:20"
+}
+
 test "a choice that leaves a neighbor alone beats the majority's" {
   other = host("b", "ann:15:10", [16])
   expect outcome_in([host("a", "ann:10:10 di:20:10", [16, 29]), other, other])
