@@ -326,3 +326,12 @@ test "a range that's the same on every host isn't joined to its user's others" (
     expect ranges_of(text, "ann").size >= settled + if has_others { 1 } else { 0 }
   }
 }
+
+test "an idle copy with a mistyped count doesn't move the ranges in use" {
+  others = "cy:90:10 bo:110:10"
+  mended = Text("ann:100:10\ncy:90:10\nbo:110:10\n")
+  expect files_after([
+    host("a", "ann:100:10 {others}", [101, 111]),
+    host("b", "ann:100:80 {others}"),
+  ]) == [mended, mended]
+}
