@@ -4,7 +4,7 @@ import ./conflicts
 import ./fleet { Host }
 import ./patch { Change }
 import ./ranges { Range }
-import ./samples { crowded_fleet, fleet_of, host, ragged_fleet }
+import ./samples { crowded_fleet, fleet_of, host, packed_fleet, ragged_fleet }
 
 fn files_after(take hosts: List<Host>) -> List<Text> {
   propose(fleet_of(hosts), 10).patches.map(it => it?.text else "left out")
@@ -307,6 +307,24 @@ test "nobody is blocked if the ranges in use can stay where they are" (seed: u64
   fleet = if each(false, true) { ragged_fleet(edit rng, 0) } else { fleet_of_ann(edit rng) }
   first_free = Id([0, 10, 200][rng.below(3)])
   if can_all_stay(fleet, first_free) { expect propose(fleet, first_free).refusals.is_empty() }
+}
+
+test "and then a range in use changes only if its user's ranges differ" (seed: u64) {
+  var rng = random.new(seed)
+  for _ in 0..10 {
+    fleet = if rng.below(2) == 0 { crowded_fleet(edit rng) } else { packed_fleet(edit rng) }
+    if not can_all_stay(fleet, 10) { continue }
+    fix = propose(fleet, 10)
+    for index, on in fleet.hosts {
+      for user in users {
+        own = ranges_of(on.file, user)
+        if peers(fleet, on, user).any(it => ranges_of(it.file, user) != own) { continue }
+        for range in own.filter(range => is_in_use(on, range)) {
+          expect entries_in(fix.patches[index]).has(Entry { user, range })
+        }
+      }
+    }
+  }
 }
 
 test "a range that's the same on every host isn't joined to its user's others" (seed: u64) {

@@ -63,3 +63,24 @@ pub fn ragged_fleet(edit rng: random.Rng, lowest: Int) -> Fleet {
 
   fleet_of(hosts)
 }
+
+// Draws a fleet whose users have ranges side by side, as useradd gives them. Some lines have been
+// edited, and on some hosts most users have a container running.
+pub fn packed_fleet(edit rng: random.Rng) -> Fleet {
+  var hosts = List<Host>()
+  for index in 0..2 + rng.below(2) {
+    var lines = "", in_use = List<Id>()
+    is_busy = rng.below(2) == 0
+    for place, user in ["ann", "bo", "cy", "di"] {
+      var start = 30 + place * 10, count = 10
+      if rng.below(6) == 0 { count = 1 + rng.below(30) }
+      if rng.below(12) == 0 { start += rng.below(11) - 5 }
+      lines.add("{user}:{start}:{count} ")
+      if is_busy and rng.below(3) > 0 { in_use.push(start + rng.below(count)) }
+    }
+
+    hosts.push(host("h{index}", lines, in_use))
+  }
+
+  fleet_of(hosts)
+}
