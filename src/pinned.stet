@@ -104,9 +104,15 @@ fn obstacle_to(slot: Slot, neighbor: Neighbor?) -> Obstacle {
 // last one that slides as little as it can.
 fn choose(block: Block, slot: Slot) -> Range {
   Slot { pin, window, .. } = slot
-  fitting = (block.held.map(held => held.range) + [pin.span]).filter(range => {
+  from = max(pin.span.start, window.low)
+
+  // No range in use is moved just to make this one as large as its idle copies.
+  has_room = from + pin.full_count <= min(slot.clear_below, window.high)
+  wanted = if has_room { pin.full_count } else { pin.min_count }
+  whole = Range { start: pin.span.start, count: max(pin.span.count, wanted) }
+  fitting = (block.held.map(held => held.range) + [whole]).filter(range => {
     range.contains(pin.core)
-      and range.count >= pin.full_count
+      and range.count >= wanted
       and window.low <= range.start
       and range.end() <= window.high
   })
@@ -114,8 +120,8 @@ fn choose(block: Block, slot: Slot) -> Range {
   if fitting.first_where(range => range.end() <= slot.clear_below) is some(range) { return range }
   if fitting.first() is some(range) { return range }
 
-  to_keep_start = pin.core.end() - max(pin.span.start, window.low)
-  count = min(max(pin.full_count, to_keep_start), window.high - window.low)
+  to_keep_start = pin.core.end() - from
+  count = min(max(wanted, to_keep_start), window.high - window.low)
   earliest = max(window.low, pin.core.end() - count)
   latest = min(pin.core.start, window.high - count)
   Range { start: pin.span.start.clamp(earliest, latest), count }
