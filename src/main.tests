@@ -315,6 +315,25 @@ test "a user is blocked by the system's ids, by a stray one, or for want of room
   })
 }
 
+test "a fix makes no file that's too long for its agent to report" with scenarios {
+  with_server(() => {
+    boss = log_in("boss")
+    set_home(boss, "ann", "nfs")
+    report(enroll(boss, "a"), "ann:100000:10\n", ["nfs"])
+    full = enroll(boss, "full")
+    report(full, "#\n".repeat(100_000), ["nfs"])
+
+    fix = boss.get("/fix")
+    expect fix.int_at("files.size") == 0 and fix.int_at("left_out.size") == 2
+    expect fix.json_at("blocked")
+      == `[{"user":"ann","file":"subuid","running_on":[],"reason":"needs a line on full, whose file would then have over 100,000"}]`
+
+    report(full, "#\n".repeat(99_999), ["nfs"])
+    report(full, boss.get("/fix").text_at("files.0.text"), ["nfs"])
+    expect boss.get("/conflicts").int_at("total") == 0
+  })
+}
+
 test "a new file names the report that it was made from, and the file that it replaces"
     with scenarios {
   with_server(() => {
