@@ -1,6 +1,7 @@
 // Rewrites a file to give its users new ranges, and touches no other line.
 import json { Json }
 import ./ranges { Range }
+import ./reports { FileText }
 import ./subid_file { Entry, Line }
 
 // `line` is a number in the old file. A line that's added has no `line` or `from`, and one that's
@@ -8,7 +9,8 @@ import ./subid_file { Entry, Line }
 pub data Change { user: Text, line: Int?, from: Range?, to: Range? }
 pub Change is Json { writes_null = true }
 
-pub data Patch { text: Text, changes: List<Change> }
+// The host's agent has to be able to report the new text.
+pub data Patch { text: FileText, changes: List<Change> }
 
 // `wanted` is all the entries that the file is to have.
 pub fn rewrite(file: Str, wanted: [Entry]) -> Patch {
