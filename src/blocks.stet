@@ -8,10 +8,10 @@ pub data Held { range: Range, holders: Int }
 
 // What running containers ask of a block.
 pub data Pin {
-  core: Range,       // From the lowest id in use to the highest.
-  min_count: Count,  // The block has to contain the core, and have at least this many ids.
+  core: Range,        // From the lowest id in use to the highest.
+  min_count: Count,   // The block has to contain the core, and have at least this many ids.
   full_count: Count,  // It gets this many if there's room.
-  span: Range,       // Contains the whole of each range that's in use.
+  span: Range,        // Contains the whole of each range that's in use.
   running_on: List<Size>,
 }
 
@@ -85,15 +85,18 @@ fn most_common_first(pieces: [Piece]) -> List<Held> {
 // Ranges in use share a block just when they overlap, so that none has to move for the sake of
 // another of its user's. An idle range that was matched with one goes along with it.
 fn regroup_by_use(slots: [List<Piece>], hosts: [Host]) -> List<List<Piece>> {
-  busy =
-    slots.map(pieces => pieces.filter(it => not it.ids_in_use(hosts).is_empty()).map(it => it.range))
+  busy = slots.map(
+    pieces => pieces.filter(it => not it.ids_in_use(hosts).is_empty()).map(it => it.range)
+  )
   runs = ranges.merged(busy.flat_map(own => own))
 
   var in_use = List.filled(runs.size, List<Piece>()), idle = List<List<Piece>>()
   for index, pieces in slots {
     if busy[index].first() is some(first) {
       main = ranges.find_overlap(runs, first) else panic("each range in use is in a run")
-      for piece in pieces { in_use[ranges.find_overlap(runs, piece.range) else main].push(piece) }
+      for piece in pieces {
+        in_use[ranges.find_overlap(runs, piece.range) else main].push(piece)
+      }
     } else {
       idle.push(pieces)
     }
@@ -105,7 +108,12 @@ fn regroup_by_use(slots: [List<Piece>], hosts: [Host]) -> List<List<Piece>> {
 // `pieces` is in order of host.
 fn block_of(account: Account, pieces: [Piece], hosts: [Host]) -> Block {
   held = most_common_first(pieces)
-  Block { user: account.user, hosts: account.hosts, held, pin: pin_of(pieces, held[0].range, hosts) }
+  Block {
+    user: account.user,
+    hosts: account.hosts,
+    held,
+    pin: pin_of(pieces, held[0].range, hosts),
+  }
 }
 
 fn pin_of(pieces: [Piece], usual: Range, hosts: [Host]) -> Pin? {

@@ -157,13 +157,24 @@ fn plan(fleet: Fleet, first_free: Id) -> Fix {
 
   var patches = List<Patch?>()
   for index, own in take wanted {
-    patches.push(
-      if refused_labels.has(labels[index]) {
+    label = labels[index]
+    var proposed: Patch? = none
+    if not refused_labels.has(label) {
+      proposed = patch.rewrite(fleet.hosts[index].file, own) catch full {
+        block = linked.get(label)?.first_where(it => it.user == full.user and it.hosts.has(index))
+          else panic("each new line is a block's")
+        refusals.push(Refusal { block, obstacle: :file_full(index) })
+        refused_labels.add(label)
         none
-      } else {
-        patch.rewrite(fleet.hosts[index].file, own)
       }
-    )
+    }
+
+    patches.push(proposed)
+  }
+
+  // A full file also leaves out the linked hosts that came before it.
+  for index, edit proposed in patches {
+    if refused_labels.has(labels[index]) { proposed = none }
   }
 
   Fix { patches, refusals }

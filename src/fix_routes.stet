@@ -11,7 +11,7 @@ import ./fix { Fix, Refusal }
 import ./fleet { Fleet, Host }
 import ./patch { Change, Patch }
 import ./ranges { Id, Range }
-import ./reports { FileKind }
+import ./reports { FileKind, max_lines }
 import ./safety { mounts_home, none_overlap, none_shrinks, protects_use }
 import ./state { database, State }
 import ./subid_file { entries, other_lines }
@@ -209,6 +209,10 @@ fn reason_for(refusal: Refusal, hosts: [Host]) -> Text {
     :reserved_id(id) =>
       "that would take in {id}, which is below FIRST_FREE_ID or is a container's outside any range"
     :out_of_ids => "no run of unused ids is that long"
+    :file_full(host) => {
+      limit = max_lines.with_commas()
+      return "needs a line on {hosts[host].name}, whose file would then have over {limit}"
+    }
   }
 
   "{need}, but {hindrance}"

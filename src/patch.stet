@@ -12,9 +12,12 @@ pub Change is Json { writes_null = true }
 // The host's agent has to be able to report the new text.
 pub data Patch { text: FileText, changes: List<Change> }
 
+// The file has no room for this user's new line.
+pub data Full { user: Text }
+
 // `wanted` is all the entries that the file is to have.
 pub fn rewrite(file: Str, wanted: [Entry]) -> Patch {
-  claim if result.changes.is_empty() { result.text == file }
+  claim if succeeds and result.changes.is_empty() { result.text == file }
 
   old_lines = subid_file.parse(file)
   var unwritten = Set.of(wanted), outdated = Set<Int>()
@@ -55,7 +58,10 @@ pub fn rewrite(file: Str, wanted: [Entry]) -> Patch {
     }
   }
 
-  Patch { text: subid_file.write(lines), changes }
+  text = FileText.of(subid_file.write(lines))
+    else fail Full { user: changes.last()?.user else panic("the file was reported as it is") }
+
+  Patch { text, changes }
 }
 
 // Leaves the file ending with a line break.

@@ -11,6 +11,7 @@ fn outcome_in(take hosts: List<Host>) -> Text {
       :crowded_by(next) => "{all[it.block].user} crowded by {next.user} on {hosts[next.host].name}"
       :reserved_id(id) => "{all[it.block].user} stopped by {id}"
       :out_of_ids => "{all[it.block].user} out of ids"
+      else => panic("no other obstacle stops a block from being placed")
     })
   }
 

@@ -7,7 +7,7 @@ pub type FileKind = subuid | subgid
 pub FileKind is Json
 
 // The ids hold 65,535 ranges of the usual size, so this leaves room.
-const max_lines = 100_000
+pub const max_lines = 100_000
 
 pub type FileText = Text where it.count("\n") <= max_lines, "can't have over 100,000 lines"
 pub type VolumeName = Text where 1 <= it.size <= 1_024

@@ -9,7 +9,7 @@ import ./ranges { Id, Range, id_limit }
 
 pub data Reserved {
   first_free: Id,
-  strays: List<List<Range>>,                 // A sorted list for each host.
+  strays: List<List<Range>>,                   // A sorted list for each host.
   everywhere: Map<(Text, Size), List<Range>>,  // By an account's user and first host.
 }
 
@@ -72,7 +72,9 @@ pub data Window { low: Int, high: Int }
 // is just above it.
 pub fn Reserved.window(self, block: Block, core: Range) -> Window {
   var window = Window { low: 0, high: id_limit }
-  if @first_free > 0 { window.narrow(core, [ranges.between(0, @first_free)], @exempt_for(block)) }
+  if @first_free > 0 {
+    window.narrow(core, [ranges.between(0, @first_free)], @exempt_for(block))
+  }
 
   anywhere = ranges.merged(block.held.map(held => held.range))
   for host in block.hosts { window.narrow(core, @strays[host], anywhere) }
