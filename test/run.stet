@@ -80,6 +80,22 @@ fn fleet_file(edited: Int?) -> Text {
     .join("")
 }
 
+// 90,000 small ranges above the fleet's own, dealt out to this many of its users.
+fn flood_file(users: Int) -> Text {
+  List.filled_by(90_000, line => "u{line % users}:{start_of(user_count) + line * 10}:10\n").join("")
+}
+
+fn expect_only_large_is_fixed(admin: web.Client) {
+  fix = ask_for_fix(admin)
+  if fix.files.size != 2 or fix.files.any(file => file.host != "large") {
+    panic("a host that no home links to the flood didn't get its fix")
+  }
+
+  if fix.blocked.size != 2 or fix.left_out.size != (host_count + 1) * 2 {
+    panic("the flood doesn't block a user")
+  }
+}
+
 fn main() {
   url = settings.url("URL") else panic("URL isn't set")
   var server = start()
@@ -125,10 +141,17 @@ fn main() {
 
   if admin.get_json<Conflicts>("/conflicts?host=large").total != 0 { panic("conflicts are left") }
 
+  // One host gives a shared user so many ranges that no fix could copy them to all the others.
+  report(large, "di:100000:10\ned:100000:10\n", "scratch", [])
+  flood = enroll(admin, url, "flood")
+  report(flood, flood_file(1), "nfs", [])
+  expect_only_large_is_fixed(admin)
+  report(flood, mended, "nfs", [])
+
   // One container's id is in two users' ranges, and their homes link every host but the large one.
   report(enroll(admin, url, "stuck"), fleet_file(0), "nfs", [start_of(1)])
   stuck = ask_for_fix(admin)
-  if stuck.blocked.size != 2 or stuck.left_out.size != (host_count + 1) * 2 {
+  if stuck.blocked.size != 2 or stuck.left_out.size != (host_count + 2) * 2 {
     panic("the wrong hosts are left out")
   }
 
