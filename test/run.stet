@@ -80,9 +80,11 @@ fn fleet_file(edited: Int?) -> Text {
     .join("")
 }
 
+fn flood_start(line: Int) -> Int { start_of(user_count) + line * 10 }
+
 // 90,000 small ranges above the fleet's own, dealt out to this many of its users.
 fn flood_file(users: Int) -> Text {
-  List.filled_by(90_000, line => "u{line % users}:{start_of(user_count) + line * 10}:10\n").join("")
+  List.filled_by(90_000, line => "u{line % users}:{flood_start(line)}:10\n").join("")
 }
 
 fn expect_only_large_is_fixed(admin: web.Client) {
@@ -141,11 +143,14 @@ fn main() {
 
   if admin.get_json<Conflicts>("/conflicts?host=large").total != 0 { panic("conflicts are left") }
 
-  // One host gives a shared user so many ranges that no fix could copy them to all the others.
+  // One host gives shared users so many ranges that no fix could copy them to all the others.
   report(large, "di:100000:10\ned:100000:10\n", "scratch", [])
   flood = enroll(admin, url, "flood")
-  report(flood, flood_file(1), "nfs", [])
-  expect_only_large_is_fixed(admin)
+  for (users, running) in [(1, 0), (1, 90_000), (user_count, 0), (user_count, 90_000)] {
+    report(flood, flood_file(users), "nfs", List.filled_by(running, line => flood_start(line)))
+    expect_only_large_is_fixed(admin)
+  }
+
   report(flood, mended, "nfs", [])
 
   // One container's id is in two users' ranges, and their homes link every host but the large one.
