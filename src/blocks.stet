@@ -16,12 +16,16 @@ pub data Pin {
 }
 
 // `held` begins with the range that the most hosts give, and in a tie the largest.
-pub data Block { user: Text, hosts: List<Size>, held: List<Held>, pin: Pin? } where held.size > 0
+pub data Block { user: Text, hosts: Frozen<List<Size>>, held: List<Held>, pin: Pin? }
+  where held.size > 0
 
 // The size that an idle block gets. It keeps one host's slip from shrinking the rest.
 pub fn Block.usual_count(self) -> Count { @held[0].range.count }
 
 pub fn Block.is_on_every_host(self, held: Held) -> Bool { held.holders == @hosts.size }
+
+// How many lines a fix adds for this block.
+pub fn Block.new_lines(self) -> Int { max(@hosts.size - @held.sum(held => held.holders), 0) }
 
 data Piece { host: Size, range: Range }
 
@@ -36,7 +40,16 @@ pub fn needed_by(account: Account, hosts: [Host]) -> List<Block> {
   // A user who has just one range on each host gets just one, wherever they're running.
   var slots = match_up(by_host)
   if by_host.any(own => own.size > 1) { slots = regroup_by_use(slots, hosts) }
-  slots.map(pieces => block_of(account, pieces, hosts))
+  shared_hosts = Frozen.of(account.hosts)
+  slots.map(pieces => {
+    held = most_common_first(pieces)
+    Block {
+      user: account.user,
+      hosts: shared_hosts,
+      held,
+      pin: pin_of(pieces, held[0].range, hosts),
+    }
+  })
 }
 
 // Decides which ranges on different hosts are versions of one block. A range joins the one that it
@@ -106,16 +119,6 @@ fn regroup_by_use(slots: [List<Piece>], hosts: [Host]) -> List<List<Piece>> {
 }
 
 // `pieces` is in order of host.
-fn block_of(account: Account, pieces: [Piece], hosts: [Host]) -> Block {
-  held = most_common_first(pieces)
-  Block {
-    user: account.user,
-    hosts: account.hosts,
-    held,
-    pin: pin_of(pieces, held[0].range, hosts),
-  }
-}
-
 fn pin_of(pieces: [Piece], usual: Range, hosts: [Host]) -> Pin? {
   var busy = List<Piece>(), used = List<Range>()
   for piece in pieces {

@@ -12,7 +12,7 @@ fn held_in(take hosts: List<Host>) -> List<Text> {
 test "a shared home makes one block, and a local user has one on each host" {
   hosts: List<Host> = [host("a", "ann:10:5 di:30:5"), host("b", "ann:50:9 di:30:5"), host("c", "")]
   expect held_in(hosts) == ["50:9x1 10:5x1", "30:5x1", "30:5x1"]
-  expect blocks_in(hosts).map(block => block.hosts) == [[0, 1, 2], [0], [1]]
+  expect blocks_in(hosts).map(block => block.hosts.value) == [[0, 1, 2], [0], [1]]
 }
 
 test "a user's lines stay apart unless they overlap" {

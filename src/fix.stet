@@ -5,7 +5,7 @@ import ./fleet { Fleet, link_hosts }
 import ./idle
 import ./left_out { leaves_out_fairly }
 import ./patch { Patch }
-import ./pinned { Obstacle, Outcome }
+import ./pinned { Obstacle, Outcome, Stuck }
 import ./ranges { Id }
 import ./reserved { Reserved }
 import ./safety { homes_agree, mounts_home, none_overlap, none_shrinks, protects_use }
@@ -180,7 +180,26 @@ fn plan(fleet: Fleet, first_free: Id) -> Fix {
   Fix { patches, refusals }
 }
 
+// Each of a shared user's ranges is copied to all their hosts, so one report could ask for more
+// lines than fit in memory. A user's first range doesn't count, since administrators record the
+// homes.
+pub const max_extra_lines = 1_000_000
+
+// Blames the user who needs the most extra lines, if they come to over `limit` in all.
+fn find_flood(all: [Block], limit: Int) -> Stuck? {
+  var extra = Map<Size, Int>(), first = 0  // By the position of a user's first block.
+  for index, block in all {
+    if block.user != all[first].user { first = index }
+    if index > first { extra.get_or_insert(first, 0) += block.new_lines() }
+  }
+
+  if extra.values().sum() <= limit { return none }
+  worst = try extra.entry_list().max_by(it => it.value)
+  Stuck { block: worst.key, obstacle: :too_many_lines(worst.value) }
+}
+
 fn place(all: [Block], barred: Reserved) -> Outcome {
+  if find_flood(all, max_extra_lines) is some(stuck) { return :stuck([stuck]) }
   match take pinned.place(all, barred) {
     :placed(in_use) => idle.place(all, in_use, barred)
     :stuck(stuck) => :stuck(stuck)

@@ -11,7 +11,12 @@ import ./reserved { Reserved, Window }
 pub data Neighbor { user: Text, host: Size, core: Range }
 
 // Why a user can't be given a block.
-pub type Obstacle = crowded_by(Neighbor) | reserved_id(Int) | out_of_ids | file_full(host: Size)
+pub type Obstacle =
+  | crowded_by(Neighbor)
+  | reserved_id(Int)
+  | out_of_ids
+  | file_full(host: Size)
+  | too_many_lines(own: Int)
 
 // In these two, `block` is a position in the list of blocks.
 pub data Placed { block: Size, range: Range }
