@@ -171,6 +171,18 @@ test "a home is recorded, moved and forgotten" with scenarios {
   })
 }
 
+test "a user whose name has a slash can have a shared home" with scenarios {
+  with_server(() => {
+    boss = log_in("boss")
+    report(enroll(boss, "a"), "corp/ann:100000:10\n", ["nfs"])
+    report(enroll(boss, "b"), "", ["nfs"])
+    set_home(boss, "corp%2Fann", "nfs")
+    expect boss.get("/fix").text_at("files.0.text") == "corp/ann:100000:10\n"
+    expect boss.delete("/homes/corp%2Fann").status() == 204
+    expect boss.get("/conflicts").int_at("total") == 0
+  })
+}
+
 test "the first administrator adds and removes the others" with scenarios {
   with_server(() => {
     boss = log_in("boss")
