@@ -1,7 +1,7 @@
 // Places the blocks that no running container uses, around those that are in use.
 import ./blocks { Block, Held }
 import ./pinned { Outcome, Placed, Stuck }
-import ./ranges { Range, id_limit }
+import ./ranges { Layout, Range, id_limit }
 import ./reserved { Reserved }
 
 // Returns a place for every block, given those of the blocks in use, in ascending order.
@@ -58,20 +58,15 @@ fn keep_in_place(all: [Block], edit placed: List<Placed>, reserved: Reserved) {
   }
 }
 
-// The ranges that have been given out on each host, in order.
-type Taken { by_host: Map<Size, List<Range>> = Map() }
+// The ranges that have been given out on each host.
+type Taken { by_host: Map<Size, Layout> = Map() }
 
 fn Taken.is_free(self, hosts: [Size], range: Range) -> Bool {
-  not hosts.any(
-    host => @by_host.get(host) is some(own) and ranges.find_overlap(own, range) is not none
-  )
+  not hosts.any(host => @by_host.get(host) is some(own) and not own.is_free(range))
 }
 
 fn Taken.add(edit self, hosts: [Size], range: Range) {
-  for host in hosts {
-    edit own = @by_host.get_or_insert(host, [])
-    own.insert(own.partition_point(other => other.start < range.start), range)
-  }
+  for host in hosts { @by_host.get_or_insert_by(host, () => Layout()).add(range) }
 }
 
 // The runs of ids that nobody has on any of these hosts. A range that the fix vacates isn't reused,
