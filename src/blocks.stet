@@ -55,6 +55,8 @@ pub fn needed_by(account: Account, hosts: [Host]) -> List<Block> {
 // Decides which ranges on different hosts are versions of one block. A range joins the one that it
 // overlaps in the pattern, or else takes a vacant place.
 fn match_up(by_host: [List<Piece>]) -> List<List<Piece>> {
+  if by_host.size == 1 { return by_host[0].map(piece => [piece]) }  // As for every local user.
+
   pattern = pattern_of(by_host)
   var slots = List.filled(pattern.size, List<Piece>())
   for own in by_host {
