@@ -309,7 +309,7 @@ test "nobody is blocked if the ranges in use can stay where they are" (seed: u64
   if can_all_stay(fleet, first_free) { expect propose(fleet, first_free).refusals.is_empty() }
 }
 
-test "and then a range in use changes only if its user's ranges differ" (seed: u64) {
+test "if those in use can all stay, one changes only if its user's ranges differ" (seed: u64) {
   var rng = random.new(seed)
   for _ in 0..10 {
     fleet = if rng.below(2) == 0 { crowded_fleet(edit rng) } else { packed_fleet(edit rng) }

@@ -214,8 +214,8 @@ fn reason_for(refusal: Refusal, hosts: [Host]) -> Text {
       return "needs a line on {hosts[host].name}, whose file would then have over {limit}"
     }
     :too_many_lines(own) => {
-      (needed, limit) = (own.with_commas(), fix.max_extra_lines.with_commas())
-      return "needs {needed} new lines for extra ranges, but linked hosts get at most {limit} in all"
+      (count, most) = (own.with_commas(), fix.max_extra_lines.with_commas())
+      return "needs {count} new lines for extra ranges, but linked hosts get at most {most} in all"
     }
   }
 

@@ -7,10 +7,12 @@ import ./blocks { Block, Held }
 import ./fleet { Account, Host }
 import ./ranges { Id, Range, id_limit }
 
+// `strays` has a sorted list for each host. For each account that has a low id, `everywhere` has
+// what all its hosts give, by its user and first host.
 pub data Reserved {
   first_free: Id,
-  strays: List<List<Range>>,                   // A sorted list for each host.
-  everywhere: Map<(Text, Size), List<Range>>,  // By an account's user and first host.
+  strays: List<List<Range>>,
+  everywhere: Map<(Text, Size), List<Range>>,
 }
 
 pub fn find(hosts: [Host], accounts: [Account], first_free: Id) -> Reserved {
