@@ -6,11 +6,25 @@
 - **May a range in use move?** "Never shrink" is read as: its count doesn't go down, and it keeps
   every id that a running container owns. So a fix may slide it, giving up ids that nothing owns.
   One range may replace several in use, if it has as many ids as they have between them.
-- **Should a range grow without limit?** If a shared user has containers running in two distant
-  ranges, the only range that follows the rules spans both, and idle users in between have to move.
-  The fix proposes that. Stopping one host's containers first gives a smaller one.
+- **Should a range grow without limit?** If a shared user with one line on each host has containers
+  running in two distant ranges, the fix gives them one that spans both. Idle users in between have
+  to move, and running ones block it. Stopping one host's containers first gives a smaller range.
+  The alternative is to give that user two lines.
 - **May a user have several lines in one file?** The system allows it, so it's no conflict unless
-  they overlap. A user with a shared home then needs the same set of ranges on each host.
+  they overlap. A user with a shared home then needs the same set of ranges on each host. If their
+  ranges in use can't stay where they are, they may be blocked although some other way of joining or
+  splitting their lines would fit. Finding that would take a search.
+- **Should a malformed line protect its ids?** It grants no range, even if it only ends in CR or a
+  space, which some tools accept. So a fix may give its ids to a shared user who has them elsewhere,
+  even while a container owns them. The alternative is to leave that host out until it's mended.
+- **What if a fixed file no longer fits in a report?** A fix keeps to the limit on lines, but not to
+  the 8 MiB, which also depends on the other file, the ids and how the agent writes JSON. A host
+  that close to it would get a 413 after the push. The alternative is a lower limit for each file.
+- **How far is an agent trusted?** It's believed about its volumes and containers, so one bad host
+  can block or reshape the fix for every host that it says it shares a home with. The alternative is
+  for administrators to record which volumes each host may mount.
+- **Should adding an administrator need the password again?** Making a host's key does, after ten
+  minutes. But the first administrator's old session can add an account, which can then make keys.
 
 ## What must always hold
 1. A file that's read and written back has the same lines.
@@ -23,6 +37,7 @@
 7. A report that was acknowledged survives a crash.
 8. A fix never gives me a reserved id (see below).
 9. A fix leaves my host out only if a user is blocked on it, or on one that shared homes link it to.
+10. A fix never gives my host a file with more lines than its agent may report.
 
 ## Other rules
 Files and reports
@@ -31,8 +46,9 @@ Files and reports
 - A number is plain decimal, with no sign, space or leading zero, since tools disagree about 010. A
   count is at least 1, the highest id is 4294967294, and any other line that ends in CR is
   malformed.
-- A name has 1 to 255 bytes, with no space or control character. Names and volumes are compared
-  exactly, so `ann` and her numeric uid are two users.
+- A name has 1 to 255 bytes, with no ASCII space or control character. Names and volumes are
+  compared exactly, so `ann` and her numeric uid are two users.
+- A home can't be recorded for a name that's `.` or `..`, or has one of those between slashes.
 - A malformed line grants no range.
 - A report is JSON, so one whose files aren't UTF-8 is refused.
 - The last report to arrive counts, however old it is, until its host is removed.
@@ -47,9 +63,16 @@ Conflicts
 Fixes
 - Ranges in use are placed first, and idle ones give way. An idle shared user gets the range that
   the most hosts give, or in a tie the largest, so one host's larger idle copy may shrink.
-- A user's own overlapping lines are joined into one.
+- A range in use is sure to be as large as its usual idle copy only if there's room to grow upward,
+  below the next range in use. Otherwise the copies may shrink, however many hosts have them.
+- A user's own overlapping lines are joined into one, and so are their ranges in use that overlap
+  across hosts. A user with several lines on some host keeps other ranges in use apart, even if that
+  takes more lines than any host had.
 - An idle range that has to move goes to ids that nobody has on that host, or on those that shared
   homes link it to. If no such run is long enough, the user is blocked.
+- A user is also blocked if their new line wouldn't fit in a file. And if users' second and later
+  ranges would add over 1,000,000 lines to one kind of file on linked hosts, the user who needs the
+  most is blocked.
 - A fix is the same whenever the reports and homes are, but isn't always the smallest possible.
 - A blocked user leaves out that kind of file on their hosts, and on every host that shared homes
   link to those. Other hosts still get their fix.

@@ -48,7 +48,7 @@ Then look at the conflicts, and ask for a fix. Here it moves Bo, since Ann has a
 | `GET /hosts`, `GET /hosts/NAME` | When each host last reported, or one host's report |
 | `POST /hosts`, `POST /hosts/NAME/key` | Enrolls a host, or replaces its key. Ten minutes after logging in, these need `password` too |
 | `DELETE /hosts/NAME` | Forgets a host, its report and its key |
-| `GET /homes`, `PUT` and `DELETE /homes/USER` | The `volume` that holds each user's home |
+| `GET /homes`, `PUT` and `DELETE /homes/USER` | The `volume` that holds each user's home. Send a slash in a name as %2F |
 | `POST /login`, `/logout`, `/password` | Sessions. The last takes `password` and `new_password` |
 | `GET` and `POST /admins`, `DELETE /admins/ID` | For the first administrator. A new one has a `name` and a `password` |
 | `GET /healthz` | Open to anyone |
@@ -68,7 +68,8 @@ that the host's copy still has the hash `replaces_sha256`. A user whose range mo
 on disk under the old ids, and their ownership is yours to change.
 
 With 1,000 hosts of 1,000 users, a fix took 4 s and 280 MB with a line wrong in each file, and 5 s
-and 650 to 850 MB with every line wrong. A request may use 2 GiB and a minute of CPU time.
+and 650 to 850 MB with every line wrong. A request may use 2 GiB and a minute of CPU time. That's
+enough to list 8 million conflicts, and with many more you have to filter them by host.
 
 ## What's proved and what's tested
 
@@ -103,6 +104,9 @@ And of the hosts that are left out:
   there's no such conflict, nobody is blocked. Where there is one, a fix that gave up too soon would
   pass the checks, and only tests guard against that.
 
+Each new file is also checked to have no more lines than a report may, or else a user is blocked.
+Nothing checks its size in bytes.
+
 **Proved** about the fix that's sent, up to the record that's written as JSON:
 - Each host gets the text that passed those checks, or has exactly that text already, or is listed
   in `left_out` and sent nothing. So the rules hold of the fleet as it stands once the files are
@@ -123,6 +127,11 @@ And of the hosts that are left out:
   a user who has none, and change nothing when they're asked for again. That a file's `changes` turn
   its old text into the new. That with one line for each user, running containers block a fix only
   if a full search finds none. These also run on random fleets.
+- That if the ranges in use can all stay where they are, once they're joined as NOTES.md says, they
+  block nobody, and those whose hosts agree don't change. That an idle user who's alone on their
+  hosts keeps the ranges that most of them agree on, unless those have a reserved id. These run on
+  random fleets too, with several lines for a user.
+- That one host's flood of ranges doesn't keep hosts that aren't linked to it from their fix.
 - Which range a user gets, and a fix's `reason`, `running_on`, `reported_at`, `replaces_sha256` and
   `unreported`.
 - That a report is stored as it was sent, that the routes pass the stored data and `FIRST_FREE_ID`
