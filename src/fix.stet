@@ -1,7 +1,8 @@
 // Proposes a fix for one kind of file. The planner isn't proved, so its answer goes through the
 // proved checks in safety.stet, spared.stet and left_out.stet.
 import ./blocks { Block }
-import ./fleet { Fleet, link_hosts }
+import ./doubt { is_in_doubt }
+import ./fleet { Fleet, Host, link_hosts }
 import ./idle
 import ./left_out { leaves_out_fairly }
 import ./patch { Patch }
@@ -60,6 +61,7 @@ pub fn propose(fleet: Fleet, first_free: Id) -> Fix {
 
   // A file that has no changes isn't sent, so it has to be the one that the host has.
   claim every index, host in fleet.hosts { tells_of_change(result.patches[index], host.file) }
+  claim every index, host in fleet.hosts { heeds_doubt(result.patches[index], host) }
   claim homes_agree(fleet, result.patches.map(it => entries_in(it)))
   claim spares_reserved(
     fleet,
@@ -121,6 +123,10 @@ fn entries_in(proposed: Patch?) -> List<Entry> {
 
 spec fn tells_of_change(proposed: Patch?, file: Str) -> Bool {
   if proposed is some(it) and it.changes.is_empty() { it.text == file } else { true }
+}
+
+spec fn heeds_doubt(proposed: Patch?, host: Host) -> Bool {
+  if proposed is some(it) and is_in_doubt(host) { it.text == host.file } else { true }
 }
 
 fn plan(fleet: Fleet, first_free: Id) -> Fix {

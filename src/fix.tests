@@ -1,7 +1,6 @@
 // The models here go id by id, from the words of SPEC.md and NOTES.md.
 import random
 import ./conflicts
-import ./fleet { Host }
 import ./patch { Change }
 import ./ranges { Range }
 import ./samples { crowded_fleet, fleet_of, host, packed_fleet, ragged_fleet }
@@ -362,4 +361,61 @@ test "only the lines that are added for a user's extra ranges count toward the l
   expect find_flood(all, 4) is some(stuck)
     and all[stuck.block].user == "bo"
     and stuck.obstacle == :too_many_lines(3)
+}
+
+// The samples' malformed lines are all those that name a user and aren't an entry.
+fn is_garbled(line: Str) -> Bool { line.contains(":") and entries(line).is_empty() }
+
+// Makes a comment of each malformed line, so that no file is in doubt.
+fn without_doubt(take fleet: Fleet) -> Fleet {
+  for edit on in fleet.hosts {
+    on.file =
+      on.file.split('\n').map(it => if is_garbled(it) { "#{it}" } else { Text(it) }).join("\n")
+  }
+
+  fleet
+}
+
+// The file's first malformed line and the lowest id outside its ranges, if it has both.
+fn doubt_about(on: Host) -> (Int, Int)? {
+  strays = on.in_use.filter(id => not users.any(user => ids_of(on.file, user).has(id)))
+  (1 + try lines_of(on.file).find_where(line => is_garbled(line)), try strays.min())
+}
+
+// The positions of this host, and of those that shared homes link to it.
+fn linked_with(fleet: Fleet, first: Int) -> Set<Int> {
+  var found = Set.of([first])
+  for _ in fleet.hosts {
+    for user in users {
+      for index in found.keys() {
+        sharers = peers(fleet, fleet.hosts[index], user)
+        if sharers.all(it => ids_of(it.file, user).is_empty()) { continue }
+        for at, on in fleet.hosts {
+          if sharers.any(it => it.name == on.name) { found.add(at) }
+        }
+      }
+    }
+  }
+
+  found
+}
+
+test "a malformed line holds back just the fixes that would change a file in doubt" (seed: u64) {
+  var rng = random.new(seed)
+  fleet = if each(false, true) { ragged_fleet(edit rng, 0) } else { crowded_fleet(edit rng) }
+  (fix, otherwise) = (propose(fleet, 10), propose(without_doubt(fleet), 10))
+
+  var held = List<Int>()
+  for index, on in fleet.hosts {
+    would_change = otherwise.patches[index] is some(it) and not it.changes.is_empty()
+    if would_change and doubt_about(on) is not none { held.push(index) }
+  }
+
+  for index, proposed in fix.patches {
+    is_left_out = linked_with(fleet, index).any(it => held.has(it))
+    expect proposed?.changes == if is_left_out { none } else { otherwise.patches[index]?.changes }
+  }
+
+  expect fix.refusals.size == otherwise.refusals.size + held.size
+  expect otherwise.refusals.all(it => fix.refusals.has(it))
 }

@@ -7,6 +7,7 @@ import sha256
 import server/http { Request, SignedIn }
 import server/verbs { Verbs }
 import ./agents { Malformed }
+import ./doubt { is_in_doubt }
 import ./fix { Fix, Refusal }
 import ./fleet { Fleet, Host }
 import ./patch { Change, Patch }
@@ -138,9 +139,11 @@ pub fn is_safe_once_pushed(
     }
   }
 
+  spec heeds_doubt = not is_in_doubt(host) or text == host.file
+
   prove is_safe_on_host
   prove homes_agree
-  proof_only(is_safe_on_host and homes_agree)
+  proof_only(is_safe_on_host and homes_agree and heeds_doubt)
 }
 
 proof fn pushes_the_proposal(response: FixResponse, host: Host, file: FileKind, proposed: Patch?) {
