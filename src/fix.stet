@@ -1,7 +1,7 @@
 // Proposes a fix for one kind of file. The planner isn't proved, so its answer goes through the
 // proved checks in safety.stet, spared.stet and left_out.stet.
 import ./blocks { Block }
-import ./doubt { is_in_doubt }
+import ./doubt { Doubt, is_in_doubt }
 import ./fleet { Fleet, Host, link_hosts }
 import ./idle
 import ./left_out { leaves_out_fairly }
@@ -132,6 +132,7 @@ spec fn heeds_doubt(proposed: Patch?, host: Host) -> Bool {
 fn plan(fleet: Fleet, first_free: Id) -> Fix {
   claim result.patches.size == fleet.hosts.size
   claim every index, host in fleet.hosts { tells_of_change(result.patches[index], host.file) }
+  claim every index, host in fleet.hosts { heeds_doubt(result.patches[index], host) }
 
   accounts = fleet.accounts()
   barred = reserved.find(fleet.hosts, accounts, first_free)
@@ -183,7 +184,57 @@ fn plan(fleet: Fleet, first_free: Id) -> Fix {
     if refused_labels.has(labels[index]) { proposed = none }
   }
 
-  Fix { patches, refusals }
+  // This comes last, since any other refusal of the same hosts is enough.
+  held_back = hold_back(edit patches, fleet.hosts, labels)
+  Fix { patches, refusals: refusals + refusals_for(held_back, linked) }
+}
+
+// A file in doubt, and a user whose lines in it would have changed.
+data HeldBack { user: Text, doubt: Doubt }
+
+// Drops each patch that changes a file in doubt, and those of the hosts that are linked to it.
+fn hold_back(edit patches: List<Patch?>, hosts: [Host], labels: [Size]) -> Map<Size, HeldBack> {
+  proved require patches.size == hosts.size
+  proved require every index, host in hosts { tells_of_change(patches[index], host.file) }
+  claim patches.size == hosts.size
+  claim every index, host in hosts { tells_of_change(patches[index], host.file) }
+  claim every index, host in hosts { heeds_doubt(patches[index], host) }
+
+  var held_back = Map<Size, HeldBack>()
+  for index, edit proposed in patches {
+    if proposed?.changes.first() is some(change) and doubt.find(hosts[index]) is some(found) {
+      held_back[index] = HeldBack { user: change.user, doubt: found }
+      proposed = none
+    }
+  }
+
+  held_labels = Set.of(held_back.map((index, _) => labels[index]))
+  for index, edit proposed in patches {
+    if held_labels.has(labels[index]) { proposed = none }
+  }
+
+  held_back
+}
+
+// Gives each host one refusal. A search for each one's block could take quadratic time.
+fn refusals_for(
+  take held_back: Map<Size, HeldBack>,
+  linked: Map<Size, List<Block>>,
+) -> List<Refusal> {
+  var refusals = List<Refusal>()
+  for _, all in linked {
+    for block in all {
+      if held_back.is_empty() { return refusals }
+      for host in block.hosts {
+        if held_back.get(host) is some(it) and it.user == block.user {
+          refusals.push(Refusal { block, obstacle: :in_doubt(host, it.doubt) })
+          _ = held_back.swap_remove(host)
+        }
+      }
+    }
+  }
+
+  refusals
 }
 
 // Each of a shared user's ranges is copied to all their hosts, so one report could ask for more

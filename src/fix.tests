@@ -305,7 +305,10 @@ test "nobody is blocked if the ranges in use can stay where they are" (seed: u64
   var rng = random.new(seed)
   fleet = if each(false, true) { ragged_fleet(edit rng, 0) } else { fleet_of_ann(edit rng) }
   first_free = Id([0, 10, 200][rng.below(3)])
-  if can_all_stay(fleet, first_free) { expect propose(fleet, first_free).refusals.is_empty() }
+  if can_all_stay(fleet, first_free) {
+    expect propose(without_doubt(fleet), first_free).refusals.is_empty()
+    expect propose(fleet, first_free).refusals.all(it => it.obstacle is :in_doubt(_, _))
+  }
 }
 
 test "if those in use can all stay, one changes only if its user's ranges differ" (seed: u64) {
@@ -313,7 +316,7 @@ test "if those in use can all stay, one changes only if its user's ranges differ
   for _ in 0..10 {
     fleet = if rng.below(2) == 0 { crowded_fleet(edit rng) } else { packed_fleet(edit rng) }
     if not can_all_stay(fleet, 10) { continue }
-    fix = propose(fleet, 10)
+    fix = propose(without_doubt(fleet), 10)
     for index, on in fleet.hosts {
       for user in users {
         own = ranges_of(on.file, user)
@@ -418,4 +421,13 @@ test "a malformed line holds back just the fixes that would change a file in dou
 
   expect fix.refusals.size == otherwise.refusals.size + held.size
   expect otherwise.refusals.all(it => fix.refusals.has(it))
+  for index in held {
+    expect fix.refusals.any(refusal => {
+      refusal.obstacle is :in_doubt(at, Doubt { line, id })
+        and at == index
+        and doubt_about(fleet.hosts[index]) == (line, id)
+        and refusal.block.hosts.has(at)
+        and (otherwise.patches[index]?.changes else []).any(it => it.user == refusal.block.user)
+    })
+  }
 }

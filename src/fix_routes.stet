@@ -7,7 +7,7 @@ import sha256
 import server/http { Request, SignedIn }
 import server/verbs { Verbs }
 import ./agents { Malformed }
-import ./doubt { is_in_doubt }
+import ./doubt { Doubt, is_in_doubt }
 import ./fix { Fix, Refusal }
 import ./fleet { Fleet, Host }
 import ./patch { Change, Patch }
@@ -219,6 +219,10 @@ fn reason_for(refusal: Refusal, hosts: [Host]) -> Text {
     :too_many_lines(own) => {
       (count, most) = (own.with_commas(), fix.max_extra_lines.with_commas())
       return "needs {count} new lines for extra ranges, but linked hosts get at most {most} in all"
+    }
+    :in_doubt(host, Doubt { line, id }) => {
+      why = "line {line} is malformed and a container owns id {id} outside every range"
+      return "needs a change on {hosts[host].name}, where {why}, so mend the file by hand"
     }
   }
 

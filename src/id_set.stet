@@ -1,4 +1,4 @@
-// The ids that any of some ranges has. Only the checks on a fix use this, and not the planner.
+// The ids that any of some ranges has. Only proved code uses this, and the planner has its own.
 import ./ranges { Range, has_id, id_limit }
 
 pub spec fn is_in_any(all: [Range], id: Int) -> Bool {
@@ -38,6 +38,13 @@ pub fn IdSet.of(all: [Range]) -> IdSet {
   }
 
   IdSet { runs }
+}
+
+pub fn IdSet.contains(self, id: Int) -> Bool {
+  claim result == @has(id)
+
+  at = @runs.partition_point(run => run.end() <= id)
+  @runs.get(at) is some(run) and run.start <= id
 }
 
 // `end` is one past the last id.

@@ -5,6 +5,7 @@
 // pass from the bottom then picks the least disruptive range that leaves the rest that room. So
 // these blocks are refused only if there's no way to place them all.
 import ./blocks { Block, Pin }
+import ./doubt { Doubt }
 import ./ranges { Range }
 import ./reserved { Reserved, Window }
 
@@ -17,6 +18,7 @@ pub type Obstacle =
   | out_of_ids
   | file_full(host: Size)
   | too_many_lines(own: Int)
+  | in_doubt(host: Size, doubt: Doubt)
 
 // In these two, `block` is a position in the list of blocks.
 pub data Placed { block: Size, range: Range }
