@@ -108,9 +108,8 @@ fn main() {
   // Every host has drifted for a different user, and every tenth user has a container running.
   for user in 0..user_count { put(admin, "/homes/u{user}", `{"volume":"nfs"}`) }
   in_use = List.filled_by(user_count / 10, tenth => start_of(tenth * 10) + 999)
-  for host in 0..host_count {
-    report(enroll(admin, url, "h{host}"), fleet_file(host), "nfs", in_use)
-  }
+  agents = List.filled_by(host_count, host => enroll(admin, url, "h{host}"))
+  for host, agent in agents { report(agent, fleet_file(host), "nfs", in_use) }
 
   _ = exec.stop(server, :kill, 0s)
   server = start()
@@ -153,7 +152,21 @@ fn main() {
 
   report(flood, mended, "nfs", [])
 
+  // Every file that has drifted is in doubt, and so is one with as many lines as a file may have.
+  for host, agent in agents {
+    report(agent, fleet_file(host) + "oops\n", "nfs", in_use + [0])
+  }
+
+  report(large, lines + "oops", "scratch", ids + [0])
+  held = ask_for_fix(admin)
+  if not held.files.is_empty() or held.blocked.size != (host_count + 1) * 2 {
+    panic("each file in doubt isn't held back once")
+  }
+
+  report(large, "", "scratch", [])
+
   // One container's id is in two users' ranges, and their homes link every host but the large one.
+  // That block is enough, so the files in doubt add none.
   report(enroll(admin, url, "stuck"), fleet_file(0), "nfs", [start_of(1)])
   stuck = ask_for_fix(admin)
   if stuck.blocked.size != 2 or stuck.left_out.size != (host_count + 2) * 2 {
