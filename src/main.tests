@@ -61,6 +61,30 @@ test "an old session needs the password to make a key" with scenarios {
   })
 }
 
+fn admin_json(name: Str, own_password: Str? = none) -> Text {
+  body = json.object().put("name", name).put("password", "{name} password")
+  if own_password is some(it) { body.put("own_password", it).finish() } else { body.finish() }
+}
+
+test "an old session needs its own password to add an administrator" with scenarios {
+  with_server(() => {
+    boss = log_in("boss")
+    expect boss.post("/admins", admin_json("eve")).status() == 201
+
+    wait(11m)
+    as_for_a_key = boss.post("/hosts", `{"name":"node1"}`)
+    for body in [admin_json("fay"), admin_json("fay", "fay password"), admin_json("boss")] {
+      refused = boss.post("/admins", body)
+      expect refused.status() == 403 and refused.contains("bad_password")
+      expect refused.body == as_for_a_key.body
+    }
+
+    expect not boss.get("/admins").contains("fay")
+    expect boss.post("/admins", admin_json("fay", "boss password")).status() == 201
+    expect log_in("fay").get("/hosts").status() == 200
+  })
+}
+
 test "a report is kept as it was sent, and its malformed lines come back numbered" with scenarios {
   with_server(() => {
     boss = log_in("boss")
