@@ -3,6 +3,7 @@
 import cores
 import settings
 import system
+import server/api_keys
 import server/auth
 import server/config
 import server/http
@@ -19,6 +20,15 @@ import ./state { database }
 
 // For the routes that work through every host's files.
 const whole_fleet = http.Options { time_limit: 120s, cpu: 60s, memory: 2 << 30 }
+
+// An account or a key outlasts the session that made it. So only a session that's under ten minutes
+// old may make one without its owner's password.
+claim before members.add_account(_, _, _, _) inside accounts.add {
+  any members.confirm_caller(_, _, _, _, grace) returned _ { grace <= 10m }
+}
+
+claim before api_keys.create(_, _, _, _, _, grace, _, _, _, _, _, _) { grace <= 10m }
+claim never uses api_keys.add except [api_keys.create]
 
 fn add_routes(edit router: http.Router<Text>) {
   // Every other route refuses a caller who has no session or key.

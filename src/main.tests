@@ -85,6 +85,32 @@ test "an old session needs its own password to add an administrator" with scenar
   })
 }
 
+test "each way to lasting access needs the password from ten minutes after logging in"
+    with scenarios {
+  (path, body, field) = each(
+    ("/hosts", `{"name":"node2"}`, "password"),
+    ("/hosts/node1/key", "\{\}", "password"),
+    ("/admins", `{"name":"fay","password":"fay password"}`, "own_password"),
+  )
+  age = each(599s, 10m, day)
+  sent: Str? = each(none, "", "fay password", "boss password")
+  with_server(() => {
+    boss = log_in("boss")
+    _ = enroll(boss, "node1")
+    wait(age)
+    _ = log_in("boss")  // This doesn't renew the older session.
+
+    var request = json.parse(body).root().tree()
+    if sent is some(password) { _ = request.put(field, :text(password)) }
+    reply = boss.post(path, json.encode(request))
+    if age < 10m or sent == "boss password" {
+      expect reply.status() == 201
+    } else {
+      expect reply.status() == 403 and reply.contains("bad_password")
+    }
+  })
+}
+
 test "a report is kept as it was sent, and its malformed lines come back numbered" with scenarios {
   with_server(() => {
     boss = log_in("boss")
