@@ -9,6 +9,10 @@ import ./state { database }
 
 pub const staff_role = 1
 
+// An account or a host's key outlasts the session that made it, so an older session has to send its
+// owner's password again.
+pub const password_grace = 10m
+
 pub fn add_routes(edit router: http.Router<Text>) {
   router.write("POST /logout", log_out)
   router.read("GET /admins", list)
@@ -44,11 +48,14 @@ fn change_password(caller: SignedIn<Text>, request: Request, change: PasswordCha
   )
 }
 
-data NewAdmin is Json { name: Text, password: Text }
+// `own_password` is the caller's.
+data NewAdmin is Json { name: Text, password: Text, own_password: account.Password? = none }
 data Admin is Json { id: Text, name: Text }
 data AdminList is Json { admins: List<Admin> }
 
 fn add(caller: Staff<Text>, request: Request, new: NewAdmin) -> Response {
+  signed_in = http.caller_of_staff(caller)
+  members.confirm_caller(request, signed_in, new.own_password, database, password_grace)
   hash = members.hash_password(new.password, database)
   database.write(request, caller, (_, tx) => {
     member = members.add_account(edit tx, new.name, hash, database)

@@ -6,6 +6,7 @@ import server/api_keys
 import server/http { Request, Response, SignedIn }
 import server/members
 import server/verbs { Verbs }
+import ./accounts { password_grace }
 import ./reports { Report }
 import ./state { database, Enrollment, HostName }
 
@@ -18,9 +19,6 @@ pub fn add_routes(edit router: http.Router<Text>) {
     group.write("POST /hosts/:name/key", replace_key)
   })
 }
-
-// A key outlasts the session that made it, so an older session has to send the password again.
-const password_grace = 10m
 
 data NewHost is Json { name: HostName, password: account.Password? = none }
 
