@@ -153,8 +153,9 @@ fn main() {
   report(flood, mended, "nfs", [])
 
   // Every file that has drifted is in doubt, and so is one with as many lines as a file may have.
+  with_stray = in_use + [0]
   for host, agent in agents {
-    report(agent, fleet_file(host) + "oops\n", "nfs", in_use + [0])
+    report(agent, fleet_file(host) + "oops\n", "nfs", with_stray)
   }
 
   report(large, lines + "oops", "scratch", ids + [0])
