@@ -27,6 +27,9 @@ claim before members.add_account(_, _, _, _) inside accounts.add {
   any members.confirm_caller(_, _, _, _, grace) returned _ { grace <= 10m }
 }
 
+claim never uses members.sign_up
+claim never uses members.sign_up_and_log_in
+claim never uses members.sign_up_by_name
 claim before api_keys.create(_, _, _, _, _, grace, _, _, _, _, _, _) { grace <= 10m }
 claim never uses api_keys.add except [api_keys.create]
 
