@@ -1,30 +1,7 @@
 # Notes
 
 ## Open questions
-- **Who says where a user's home is?** An agent's report doesn't. Administrators record it, and a
-  user with no recorded home is local to each host.
-- **May a range in use move?** "Never shrink" is read as: its count doesn't go down, and it keeps
-  every id that a running container owns. So a fix may slide it, giving up ids that nothing owns.
-  One range may replace several in use, if it has as many ids as they have between them.
-- **Should a range grow without limit?** If a shared user with one line on each host has containers
-  running in two distant ranges, the fix gives them one that spans both. Idle users in between have
-  to move, and running ones block it. Stopping one host's containers first gives a smaller range.
-  The alternative is to give that user two lines.
-- **May a user have several lines in one file?** The system allows it, so it's no conflict unless
-  they overlap. A user with a shared home then needs the same set of ranges on each host. If their
-  ranges in use can't stay where they are, they may be blocked although some other way of joining or
-  splitting their lines would fit. Finding that would take a search.
-- **Should a malformed line protect its ids?** It grants no range, even if it only ends in CR or a
-  space, which some tools accept. So a fix may give its ids to a shared user who has them elsewhere,
-  even while a container owns them. The alternative is to leave that host out until it's mended.
-- **What if a fixed file no longer fits in a report?** A fix keeps to the limit on lines, but not to
-  the 8 MiB, which also depends on the other file, the ids and how the agent writes JSON. A host
-  that close to it would get a 413 after the push. The alternative is a lower limit for each file.
-- **How far is an agent trusted?** It's believed about its volumes and containers, so one bad host
-  can block or reshape the fix for every host that it says it shares a home with. The alternative is
-  for administrators to record which volumes each host may mount.
-- **Should adding an administrator need the password again?** Making a host's key does, after ten
-  minutes. But the first administrator's old session can add an account, which can then make keys.
+None.
 
 ## What must always hold
 1. A file that's read and written back has the same lines.
@@ -38,6 +15,10 @@
 8. A fix never gives me a reserved id (see below).
 9. A fix leaves my host out only if a user is blocked on it, or on one that shared homes link it to.
 10. A fix never gives my host a file with more lines than its agent may report.
+11. A fix never changes a file that has a malformed line while a container on that host owns an id
+    of that kind outside all of the file's ranges.
+12. A session that's ten minutes old can't add an administrator or make a key without its owner's
+    password.
 
 ## Other rules
 Files and reports
@@ -48,19 +29,29 @@ Files and reports
   malformed.
 - A name has 1 to 255 bytes, with no ASCII space or control character. Names and volumes are
   compared exactly, so `ann` and her numeric uid are two users.
+- Administrators record homes, and a user with no recorded home is local to each host.
 - A home can't be recorded for a name that's `.` or `..`, or has one of those between slashes.
-- A malformed line grants no range.
+- A malformed line grants no range, even if it only ends in CR or a space, which some tools accept.
 - A report is JSON, so one whose files aren't UTF-8 is refused.
 - The last report to arrive counts, however old it is, until its host is removed.
+- An agent is believed about its volumes and containers, so one bad host can block or reshape the
+  fix for every host that it says it shares a home with.
 - A host's name is in lower case. Its key outlasts the administrator who made it.
+- A session under ten minutes old isn't asked for its owner's password, so a wrong one is ignored.
 
 Conflicts
 - subuid and subgid are handled apart, and don't have to match each other.
+- A user may have several lines in one file, which is no conflict unless they overlap. A user with a
+  shared home then needs the same set of ranges on each host.
 - A line that overlaps several others is listed once, and names one of them.
 - A mismatch is listed for the hosts that differ from the most common ranges, or for all in a tie.
 - A user who has no range on any host that mounts their home isn't a conflict, and isn't given one.
 
 Fixes
+- A range in use may slide, giving up ids that nothing owns, but its count doesn't go down. One
+  range may replace several in use, if it has as many ids as they have between them.
+- A shared user with one line on each host, and containers running in two distant ranges, gets one
+  that spans both. Idle users in between have to move, and running ones block it.
 - Ranges in use are placed first, and idle ones give way. An idle shared user gets the range that
   the most hosts give, or in a tie the largest, so one host's larger idle copy may shrink.
 - A range in use is sure to be as large as its usual idle copy only if there's room to grow upward,
@@ -68,11 +59,15 @@ Fixes
 - A user's own overlapping lines are joined into one, and so are their ranges in use that overlap
   across hosts. A user with several lines on some host keeps other ranges in use apart, even if that
   takes more lines than any host had.
+- If the ranges in use of a user with several lines can't stay where they are, the user may be
+  blocked where only a search would find a fit.
 - An idle range that has to move goes to ids that nobody has on that host, or on those that shared
   homes link it to. If no such run is long enough, the user is blocked.
 - A user is also blocked if their new line wouldn't fit in a file. And if users' second and later
   ranges would add over 1,000,000 lines to one kind of file on linked hosts, the user who needs the
   most is blocked.
+- A fix needn't keep a report under 8 MiB, so a host near that may get a 413 after the push.
+- For a file in doubt, the user who's blocked is the one in its first change.
 - A fix is the same whenever the reports and homes are, but isn't always the smallest possible.
 - A blocked user leaves out that kind of file on their hosts, and on every host that shared homes
   link to those. Other hosts still get their fix.

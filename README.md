@@ -50,7 +50,7 @@ Then look at the conflicts, and ask for a fix. Here it moves Bo, since Ann has a
 | `DELETE /hosts/NAME` | Forgets a host, its report and its key |
 | `GET /homes`, `PUT` and `DELETE /homes/USER` | The `volume` that holds each user's home. Send a slash in a name as %2F |
 | `POST /login`, `/logout`, `/password` | Sessions. The last takes `password` and `new_password` |
-| `GET` and `POST /admins`, `DELETE /admins/ID` | For the first administrator. A new one has a `name` and a `password` |
+| `GET` and `POST /admins`, `DELETE /admins/ID` | For the first administrator. A new one has a `name` and a `password`. Ten minutes after logging in, adding one needs the caller's `own_password` too |
 | `GET /healthz` | Open to anyone |
 
 A conflict is a `malformed` line, an `overlap` on one host, or a `mismatch` or a `missing` range
@@ -59,9 +59,21 @@ among the hosts that mount a user's home. A fix has four lists:
 - `files`: each file that changes, with its whole new `text`, its `changes`, and the `malformed`
   lines that are still in it and need mending by hand.
 - `blocked`: each user who can't be given a range, with the `reason`, and the hosts that they're
-  `running_on`. Usually some containers have to stop.
+  `running_on`. Usually some containers have to stop, or a file in doubt has to be mended.
 - `left_out`: the files that get no fix until that's dealt with.
 - `unreported`: enrolled hosts that have never reported, and so weren't considered.
+
+A file is **in doubt** when it has a malformed line, whatever that says, and a container on its host
+owns an id of that kind outside every well-formed range in the file. A fix never changes such a
+file. If it otherwise would have, it blocks a user whose lines there would have changed, which
+leaves out that kind of file on the host and on those linked to it. Each file that's held back gets
+one entry in `blocked`, whose `reason` names the host, the first malformed line and the lowest such
+id. Mend the file by hand, and ask again once its agent has reported. Hosts that running containers
+or a limit block already get no such entry, and a file in doubt that needs no change holds nothing
+up.
+
+That rule has a limit: a malformed line protects nothing while no container owns such an id. A fix
+may then give the ids that the line was meant to grant to someone else.
 
 A fix is only as fresh as the reports. Before you push a file, look at its `reported_at`, and check
 that the host's copy still has the hash `replaces_sha256`. A user whose range moves still has files
@@ -85,6 +97,8 @@ The proofs cover calls that return. Those about stored data take the store's wor
   text, unless the filter names a user or another host. That stops at the list of rows, before it's
   paged or written as JSON or CSV.
 - The `malformed` list for one file, in a receipt or a fix, has just its malformed lines.
+- A file is found to be in doubt just when it is, with its first malformed line and the lowest id
+  that's owned outside its ranges.
 
 **Checked on every fix.** The planner isn't proved. It's proved that a fix is returned only after
 checks that guarantee these rules, and if one fails, the request gets a 500. On each host that isn't
@@ -111,12 +125,16 @@ Nothing checks its size in bytes.
 - Each host gets the text that passed those checks, or has exactly that text already, or is listed
   in `left_out` and sent nothing. So the rules hold of the fleet as it stands once the files are
   pushed.
+- A file in doubt has the same text once the files are pushed.
 - Each user that the planner blocks is in `blocked`.
 
 **Proved** about the routes:
 - Each one but `POST /login` and `GET /healthz` is declared to need a session or a key. Which of
   those it takes is only tested.
 - None removes a host and leaves its report.
+- None adds an administrator with a name and password, or makes a key, without the library's check
+  of the caller's own password. That's told to let off only a session under ten minutes old. That
+  it's given the right caller and field, and refuses as it should, is only tested.
 
 **Checked by the store at every change:** only a host's own key writes its report.
 
@@ -130,7 +148,10 @@ Nothing checks its size in bytes.
 - That if the ranges in use can all stay where they are, once they're joined as NOTES.md says, they
   block nobody, and those whose hosts agree don't change. That an idle user who's alone on their
   hosts keeps the ranges that most of them agree on, unless those have a reserved id. These run on
-  random fleets too, with several lines for a user.
+  random fleets too, with several lines for a user and no file in doubt.
+- That a file in doubt holds back only a fix that would change it, only on the hosts linked to it,
+  and with one entry in `blocked`. That's compared, on random fleets, with the fix that they'd get
+  if their malformed lines were comments.
 - That one host's flood of ranges doesn't keep hosts that aren't linked to it from their fix.
 - Which range a user gets, and a fix's `reason`, `running_on`, `reported_at`, `replaces_sha256` and
   `unreported`.

@@ -1,4 +1,4 @@
-// The ids that any of some ranges has. Only proved code uses this, and the planner has its own.
+// The ids that any of some ranges has. It's for proved code, and not for placing blocks.
 import ./ranges { Range, has_id, id_limit }
 
 pub spec fn is_in_any(all: [Range], id: Int) -> Bool {
