@@ -19,6 +19,10 @@ None.
     of that kind outside all of the file's ranges.
 12. A session that's ten minutes old can't add an administrator or make a key without its owner's
     password.
+13. If I stop just what a drain lists, and nothing else changes, `GET /fix` then gives exactly the
+    changes, blocks and left-out files that its `after` promised.
+14. A drain never lists a container that I kept, or counts on its stopping.
+15. A drain changes nothing, and gives me no file to push.
 
 ## Other rules
 Files and reports
@@ -75,3 +79,16 @@ Fixes
   have it. So one host's `ann:0:65536` can't spread.
 - An id that a container owns outside every range on its host is reserved too. It goes only to a
   user who has it on another host that mounts their home.
+
+Drains
+- An entry in `keep` is refused if it has neither field, names a host that has no report, or names a
+  user who has no range in any report.
+- Stopping a user on a host frees every owned id in their ranges there, in both files, even one
+  that's in someone else's range too. An id in a kept user's range there stays owned, and so does
+  one outside every range.
+- The quiet fix is the one that there would be if everyone who isn't kept were stopped everywhere.
+- Each kind of file on each set of linked hosts is judged by itself. Stops are worthwhile there if
+  the quiet fix doesn't leave the set out, and today's either does or has more changes in it.
+- Where they're worthwhile, a range in use is in the way unless the quiet fix leaves its user a
+  range on that host with every id that's owned in it, and at least as many ids. A user has to stop
+  on a host just when one of their ranges there is in the way.
