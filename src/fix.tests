@@ -3,7 +3,9 @@ import random
 import ./conflicts
 import ./patch { Change }
 import ./ranges { Range }
-import ./samples { crowded_fleet, fleet_of, host, packed_fleet, ragged_fleet }
+import ./samples {
+  crowded_fleet, fleet_of, host, ids_of, linked_with, packed_fleet, peers, ragged_fleet, users,
+}
 
 fn files_after(take hosts: List<Host>) -> List<Text> {
   propose(fleet_of(hosts), 10).patches.map(it => it?.text else "left out")
@@ -22,23 +24,6 @@ test "a refusal leaves out the hosts that homes link to it, and no others" {
     host("far", "cy:30:10", volumes: ["lab"]),
     host("near", "", volumes: ["nfs", "lab"]),
   ]) == ["left out", "di:10:10\ned:20:10\n", "left out", "left out"]
-}
-
-fn ids_of(file: Str, user: Str) -> Set<Int> {
-  var ids = Set<Int>()
-  for entry in entries(file).filter(it => it.user == user) {
-    for id in entry.range.start..entry.range.start + entry.range.count { ids.add(id) }
-  }
-
-  ids
-}
-
-const users: List<Text> = ["ann", "bo", "cy", "di"]
-
-// The hosts where the user's ranges have to be the same as on this one.
-fn peers(fleet: Fleet, of: Host, user: Str) -> List<Host> {
-  volume = fleet.homes.get(user) else return [of]
-  if of.volumes.has(volume) { fleet.hosts.filter(it => it.volumes.has(volume)) } else { [of] }
 }
 
 fn may_have(fleet: Fleet, on: Host, user: Str, id: Int, first_free: Int) -> Bool {
@@ -383,24 +368,6 @@ fn without_doubt(take fleet: Fleet) -> Fleet {
 fn doubt_about(on: Host) -> (Int, Int)? {
   strays = on.in_use.filter(id => not users.any(user => ids_of(on.file, user).has(id)))
   (1 + try lines_of(on.file).find_where(line => is_garbled(line)), try strays.min())
-}
-
-// The positions of this host, and of those that shared homes link to it.
-fn linked_with(fleet: Fleet, first: Int) -> Set<Int> {
-  var found = Set.of([first])
-  for _ in fleet.hosts {
-    for user in users {
-      for index in found.keys() {
-        sharers = peers(fleet, fleet.hosts[index], user)
-        if sharers.all(it => ids_of(it.file, user).is_empty()) { continue }
-        for at, on in fleet.hosts {
-          if sharers.any(it => it.name == on.name) { found.add(at) }
-        }
-      }
-    }
-  }
-
-  found
 }
 
 test "a malformed line holds back just the fixes that would change a file in doubt" (seed: u64) {

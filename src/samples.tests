@@ -2,6 +2,7 @@
 import random
 import ./fleet { Fleet, Host }
 import ./ranges { Id }
+import ./subid_file { entries }
 
 // `lines` has spaces in place of line breaks.
 pub fn host(name: Str, lines: Str, in_use: [Id] = [], volumes: [Text] = ["nfs"]) -> Host {
@@ -83,4 +84,39 @@ pub fn packed_fleet(edit rng: random.Rng) -> Fleet {
   }
 
   fleet_of(hosts)
+}
+
+pub const users: List<Text> = ["ann", "bo", "cy", "di"]
+
+pub fn ids_of(file: Str, user: Str) -> Set<Int> {
+  var ids = Set<Int>()
+  for entry in entries(file).filter(it => it.user == user) {
+    for id in entry.range.start..entry.range.start + entry.range.count { ids.add(id) }
+  }
+
+  ids
+}
+
+// The hosts where the user's ranges have to be the same as on this one.
+pub fn peers(fleet: Fleet, of: Host, user: Str) -> List<Host> {
+  volume = fleet.homes.get(user) else return [of]
+  if of.volumes.has(volume) { fleet.hosts.filter(it => it.volumes.has(volume)) } else { [of] }
+}
+
+// The positions of this host, and of those that shared homes link to it.
+pub fn linked_with(fleet: Fleet, first: Int) -> Set<Int> {
+  var found = Set.of([first])
+  for _ in fleet.hosts {
+    for user in users {
+      for index in found.keys() {
+        sharers = peers(fleet, fleet.hosts[index], user)
+        if sharers.all(it => ids_of(it.file, user).is_empty()) { continue }
+        for at, on in fleet.hosts {
+          if sharers.any(it => it.name == on.name) { found.add(at) }
+        }
+      }
+    }
+  }
+
+  found
 }
