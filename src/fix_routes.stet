@@ -22,7 +22,7 @@ pub data Policy { first_free_id: Id }
 pub fn add_routes(edit router: http.Router<Text>) { router.read("GET /fix", show) }
 
 // `replaces_sha256` lets whoever pushes the file check that it hasn't been edited since the report.
-data NewFile is Json {
+pub data NewFile is Json {
   host: Text,
   file: FileKind,
   reported_at: Moment,
@@ -32,10 +32,10 @@ data NewFile is Json {
   malformed: List<Malformed>,
 }
 
-data Blocked is Json { user: Text, file: FileKind, running_on: List<Text>, reason: Text }
-data LeftOut is Json { host: Text, file: FileKind }
+pub data Blocked is Json { user: Text, file: FileKind, running_on: List<Text>, reason: Text }
+pub data LeftOut is Json { host: Text, file: FileKind }
 
-data FixResponse is Json {
+pub data FixResponse is Json {
   files: List<NewFile>,  // Only those that change.
   blocked: List<Blocked>,
   left_out: List<LeftOut>,
@@ -88,12 +88,21 @@ fn response_for(state: State, first_free_id: Id) -> FixResponse {
     result.carries(state.fleet(file), file, fix.propose(state.fleet(file), first_free_id))
   }
 
-  uids = part_for(state, :subuid, first_free_id)
-  gids = part_for(state, :subgid, first_free_id)
+  response_from(state, state.fleet(:subuid), state.fleet(:subgid), first_free_id)
+}
+
+// `uids` and `gids` are the stored fleet's two kinds of file. A drain takes ids out of them first.
+pub fn response_from(state: State, uids: Fleet, gids: Fleet, first_free_id: Id) -> FixResponse {
+  proved require uids.has_distinct_names(), gids.has_distinct_names()
+  claim result.carries(uids, :subuid, fix.propose(uids, first_free_id))
+  claim result.carries(gids, :subgid, fix.propose(gids, first_free_id))
+
+  subuid = part_for(state, uids, :subuid, first_free_id)
+  subgid = part_for(state, gids, :subgid, first_free_id)
   FixResponse {
-    files: uids.files + gids.files,
-    blocked: uids.blocked + gids.blocked,
-    left_out: uids.left_out + gids.left_out,
+    files: subuid.files + subgid.files,
+    blocked: subuid.blocked + subgid.blocked,
+    left_out: subuid.left_out + subgid.left_out,
     unreported: state.hosts.all().keys().filter(name => not state.reports.has(name)),
   }
 }
@@ -156,11 +165,11 @@ spec fn FixResponse.is_only_about(self, file: FileKind) -> Bool {
   (every it in @files { it.file == file }) and every it in @left_out { it.file == file }
 }
 
-fn part_for(state: State, file: FileKind, first_free_id: Id) -> FixResponse {
-  claim result.carries(state.fleet(file), file, fix.propose(state.fleet(file), first_free_id))
+fn part_for(state: State, fleet: Fleet, file: FileKind, first_free_id: Id) -> FixResponse {
+  proved require fleet.has_distinct_names()
+  claim result.carries(fleet, file, fix.propose(fleet, first_free_id))
   claim result.is_only_about(file)
 
-  fleet = state.fleet(file)
   proposed = fix.propose(fleet, first_free_id)
   var response = FixResponse { files: [], blocked: [], left_out: [], unreported: [] }
   for index, host in fleet.hosts {

@@ -12,6 +12,7 @@ import server/saved_state
 import ./accounts
 import ./agents
 import ./conflict_routes
+import ./drain_routes
 import ./fix_routes
 import ./homes
 import ./hosts
@@ -47,6 +48,7 @@ fn add_routes(edit router: http.Router<Text>) {
   hosts.add_routes(edit router)
   router.with(whole_fleet, group => {
     conflict_routes.add_routes(edit group)
+    drain_routes.add_routes(edit group)
     fix_routes.add_routes(edit group)
   })
 

@@ -566,6 +566,139 @@ test "new ranges start at FIRST_FREE_ID" with scenarios {
   })
 }
 
+const usual_file: Text = "ann:100000:65536\nbo:165536:65536\ncy:231072:65536\ndi:296608:65536\n"
+const rebuilt_file: Text = "di:100000:65536\ncy:165536:65536\nbo:231072:65536\nann:296608:65536\n"
+
+// The homes of Ann, Bo, Cy and Di are on the volume "v".
+fn with_four_homes(scene: fn(TestClient)) {
+  with_shared_home(boss => {
+    for user in ["bo", "cy", "di"] { set_home(boss, user, "v") }
+    scene(boss)
+  })
+}
+
+// Host c was rebuilt, and Di has a container on it. The scene is also given a, b and c's agents.
+fn with_rebuilt_fleet(scene: fn(TestClient, [TestClient])) {
+  with_four_homes(boss => {
+    agents = ["a", "b", "c"].map(name => enroll(boss, name))
+    for agent in agents[..2] { report(agent, usual_file, ["v"]) }
+    report(agents[2], rebuilt_file, ["v"], [100_999])
+    scene(boss, agents)
+  })
+}
+
+fn drain(admin: TestClient) -> Reply { admin.post("/drain", "\{\}") }
+
+// Each stop's host, user, file and id.
+fn stops_in(plan: Reply) -> List<Text> {
+  List.filled_by(plan.int_at("stop.size"), at => {
+    ["host", "user", "file", "id"].map(field => plan.text_at("stop.{at}.{field}")).join(" ")
+  })
+}
+
+// The files, changes and left-out files now, and then after.
+fn totals_in(plan: Reply) -> Text {
+  ["now", "after"]
+    .map(when => {
+      ["files", "changes", "left_out"].map(it => plan.text_at("totals.{when}.{it}")).join(" ")
+    })
+    .join(" then ")
+}
+
+// Each file in `after`, with the range that each of its changes gives.
+fn changes_in(plan: Reply) -> List<Text> {
+  List.filled_by(plan.int_at("after.files.size"), at => {
+    file = "after.files.{at}"
+    lines = List.filled_by(plan.int_at("{file}.changes.size"), change => {
+      ["user", "to.start", "to.count"]
+        .map(it => plan.text_at("{file}.changes.{change}.{it}"))
+        .join(":")
+    })
+
+    "{plan.text_at("{file}.host")} {plan.text_at("{file}.file")} {lines.join(" ")}"
+  })
+}
+
+test "a drain names the container to stop, and the fix is then the one that it promised"
+    with scenarios {
+  with_rebuilt_fleet((boss, agents) => {
+    (fix, stored) = (boss.get("/fix"), boss.get("/hosts/c"))
+    plan = drain(boss)
+    expect plan.status() == 200
+    expect plan.json_at("stop") == `[{"host":"c","user":"di","file":"subuid","id":100999}]`
+    expect changes_in(plan)
+      == ["c subuid di:296608:65536 cy:231072:65536 bo:165536:65536 ann:100000:65536"]
+    expect plan.json_at("totals")
+      == `{"now":{"files":3,"changes":6,"left_out":0},"after":{"files":1,"changes":4,"left_out":0}}`
+
+    // There's nothing to push, and nothing has changed.
+    changes = plan.json_at("after.files.0.changes")
+    expect plan.json_at("after")
+      == `{"files":[{"host":"c","file":"subuid","changes":`
+        + changes
+        + `}],"blocked":[],"left_out":[],"unreported":[]}`
+    expect fix.int_at("files.size") == 3 and boss.get("/fix").body == fix.body
+    expect boss.get("/hosts/c").body == stored.body
+
+    report(agents[2], rebuilt_file, ["v"])
+    expect boss.get("/fix").int_at("files.size") == 1
+    expect boss.get("/fix").json_at("files.0.changes") == changes
+    expect drain(boss).json_at("stop") == "[]"
+  })
+}
+
+test "a malformed line changes a drain only if its file is in doubt" with scenarios {
+  with_rebuilt_fleet((boss, agents) => {
+    first = drain(boss)
+    report(agents[2], "{rebuilt_file}oops\n", ["v"], [100_999])
+    expect drain(boss).body == first.body
+
+    report(agents[2], "{rebuilt_file}oops\n", ["v"], [100_999, 900_000])
+    plan = drain(boss)
+    expect stops_in(plan) == [] and totals_in(plan) == "0 0 3 then 0 0 3"
+  })
+}
+
+test "nobody stops on a host that's apart, if the fix there would be no smaller" with scenarios {
+  with_rebuilt_fleet((boss, _) => {
+    report(enroll(boss, "x"), "{ann_line}bo:150000:65536\n", [], [100_999, 170_000])
+    plan = drain(boss)
+    expect stops_in(plan) == ["c di subuid 100999"] and totals_in(plan) == "4 7 0 then 2 5 0"
+    expect changes_in(plan)[1] == "x subuid bo:165536:65536"
+  })
+}
+
+test "a user is listed once, by subuid if a range there is in the way" with scenarios {
+  with_rebuilt_fleet((boss, agents) => {
+    usual = Report { subuid: usual_file, subgid: usual_file, volumes: ["v"], uids: [], gids: [] }
+    rebuilt = Report {
+      subuid: rebuilt_file,
+      subgid: rebuilt_file,
+      volumes: ["v"],
+      uids: [100_999, 100_500],
+      gids: [100_000, 165_543],
+    }
+
+    for index, sent in [usual, usual, rebuilt] {
+      expect agents[index].put("/report", json.encode(sent)).status() == 200
+    }
+
+    plan = drain(boss)
+    expect stops_in(plan) == ["c cy subgid 165543", "c di subuid 100500"]
+    expect totals_in(plan) == "5 14 0 then 2 8 0"
+  })
+}
+
+test "a user whose range only has to grow goes on running" with scenarios {
+  with_four_homes(boss => {
+    for name in ["a", "b", "c"] { report(enroll(boss, name), ann_line, ["v"]) }
+    report(enroll(boss, "d"), "ann:100000:1000\nzed:101000:1000\n", ["v"], [100_999, 101_500])
+    plan = drain(boss)
+    expect stops_in(plan) == ["d zed subuid 101500"] and totals_in(plan) == "3 3 0 then 1 2 0"
+    expect changes_in(plan) == ["d subuid ann:100000:65536 zed:165536:1000"]
+  })
+}
+
 // Plays an agent as a bare client on the simulated network, and returns the raw response.
 fn send_raw(key: Str, body: Str, announced_size: Int) -> Text {
   head = "PUT /report HTTP/1.1\r\nHost: 127.0.0.1\r\nAuthorization: Bearer {key}\r\n"
@@ -605,6 +738,7 @@ test "neither a stranger nor an agent can use an administrator's route" with sce
       }
 
       expect client.post("/hosts/a/key", "").status() == 401
+      expect client.post("/drain", "\{\}").status() == 401
       expect client.put("/homes/ann", `{"volume":"v"}`).status() == 401
       expect client.post("/admins", `{"name":"eve","password":"eve password"}`).status() == 401
       for path in ["/hosts/a", "/homes/ann"] { expect client.delete(path).status() == 401 }
