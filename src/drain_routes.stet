@@ -1,4 +1,5 @@
 // The route that says which containers to stop. It saves nothing, and sends no file to push.
+import error
 import json { Json }
 import settings
 import server/http { Request, SignedIn }
@@ -10,10 +11,16 @@ import ./ranges { Id }
 import ./reports { FileKind }
 import ./state { database, State }
 import ./stopping { Containers, once_stopped }
+import ./subid_file { entries }
 
-pub fn add_routes(edit router: http.Router<Text>) { router.read("POST /drain", show) }
+pub fn add_routes(edit router: http.Router<Text>) {
+  // There's room to keep each of 1,000 users on each of 1,000 hosts, one by one.
+  router.with(http.Options { max_body: 64 << 20 }, group => group.read("POST /drain", show))
+}
 
-data DrainRequest is Json {}
+// A host alone keeps everyone's containers on it, and a user alone keeps theirs everywhere.
+data Kept is Json { host: Text? = none, user: Text? = none }
+data DrainRequest is Json { keep: List<Kept> = [] }
 
 // It has no text, since pushing it early would take ids from running containers.
 data FileChanges is Json { host: Text, file: FileKind, changes: List<Change> }
@@ -36,16 +43,65 @@ fn LaterFix.totals(self) -> Totals {
 data Gain is Json { now: Totals, after: Totals }
 data DrainResponse is Json { stop: List<Stop>, after: LaterFix, totals: Gain }
 
-fn show(_: SignedIn<Text>, request: Request, _body: DrainRequest) -> DrainResponse {
+fn show(_: SignedIn<Text>, request: Request, body: DrainRequest) -> DrainResponse {
   first_free_id = settings.Given<Policy>.get().first_free_id
-  database.read(request, state => response_for(state, Containers {}, first_free_id))
+  database.read(request, state => response_for(state, body.keep, first_free_id))
 }
 
-fn response_for(state: State, keep: Containers, first_free_id: Id) -> DrainResponse {
+fn response_for(state: State, kept: [Kept], first_free_id: Id) -> DrainResponse {
+  refuse_typos(state, kept)
+  keep = containers_in(kept)
   planned = drain.plan(state.fleet(:subuid), state.fleet(:subgid), keep, first_free_id)
   after = fix_once_stopped(state, planned.stops, keep, first_free_id)
   totals = Gain { now: planned.now, after: after.totals() }
   DrainResponse { stop: planned.stops, after, totals }
+}
+
+// An entry with a typo would protect nothing.
+fn refuse_typos(state: State, kept: [Kept]) {
+  users = users_with_ranges(state)
+  for index, it in kept {
+    if it.host is none and it.user is none {
+      fail wrong_entry(index, "needs a host, a user or both")
+    }
+
+    if it.host is some(host) and not state.reports.has(host) {
+      fail wrong_entry(index, "names a host that has no report")
+    }
+
+    if it.user is some(user) and not users.has(user) {
+      fail wrong_entry(index, "names a user who has no range in any report")
+    }
+  }
+}
+
+fn wrong_entry(index: Size, take why: error.Sentence) -> error.Error {
+  error.with_field(error.bad_request(why), "keep[{index}]")
+}
+
+fn users_with_ranges(state: State) -> Set<Text> {
+  var users = Set<Text>()
+  for row in state.reports.all() {
+    for file in FileKind.all {
+      for entry in entries(row.value().report.file(file)) { users.add(entry.user) }
+    }
+  }
+
+  users
+}
+
+fn containers_in(kept: [Kept]) -> Containers {
+  var keep = Containers {}
+  for it in kept {
+    match (it.host, it.user) {
+      (some(host), some(user)) => keep.add(host, user)
+      (some(host), none) => keep.hosts.add(host)
+      (none, some(user)) => keep.users.add(user)
+      (none, none) => panic("such an entry is refused")
+    }
+  }
+
+  keep
 }
 
 fn fix_once_stopped(state: State, stops: [Stop], keep: Containers, first_free_id: Id) -> LaterFix {

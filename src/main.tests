@@ -589,6 +589,10 @@ fn with_rebuilt_fleet(scene: fn(TestClient, [TestClient])) {
 
 fn drain(admin: TestClient) -> Reply { admin.post("/drain", "\{\}") }
 
+fn drain_keeping(admin: TestClient, entries: Str) -> Reply {
+  admin.post("/drain", "\{\"keep\":[{entries}]\}")
+}
+
 // Each stop's host, user, file and id.
 fn stops_in(plan: Reply) -> List<Text> {
   List.filled_by(plan.int_at("stop.size"), at => {
@@ -696,6 +700,103 @@ test "a user whose range only has to grow goes on running" with scenarios {
     plan = drain(boss)
     expect stops_in(plan) == ["d zed subuid 101500"] and totals_in(plan) == "3 3 0 then 1 2 0"
     expect changes_in(plan) == ["d subuid ann:100000:65536 zed:165536:1000"]
+  })
+}
+
+test "if containers on two hosts block a fix, keeping one host stops the other's" with scenarios {
+  with_rebuilt_fleet((boss, agents) => {
+    report(agents[0], usual_file, ["v"], [165_541, 297_607])
+    plan = drain(boss)
+    expect stops_in(plan) == ["c di subuid 100999"] and totals_in(plan) == "0 0 3 then 1 4 0"
+
+    kept = drain_keeping(boss, `{"host":"c"}`)
+    expect stops_in(kept) == ["a di subuid 297607"] and totals_in(kept) == "0 0 3 then 3 6 0"
+    expect changes_in(kept) == [
+      "a subuid ann:296608:65536 di:100000:65536",
+      "b subuid ann:296608:65536 di:100000:65536",
+      "c subuid cy:231072:65536 bo:165536:65536",
+    ]
+  })
+}
+
+test "an entry keeps just the containers that it names" with scenarios {
+  with_rebuilt_fleet((boss, _) => {
+    for entry in [`{"user":"di"}`, `{"host":"c","user":"di"}`] {
+      plan = drain_keeping(boss, entry)
+      expect stops_in(plan) == [] and totals_in(plan) == "3 6 0 then 3 6 0"
+    }
+
+    for entries in ["", `{"host":"a"},{"host":"c","user":"bo"}`, `{"host":"a","user":"di"}`] {
+      expect drain_keeping(boss, entries).body == drain(boss).body
+    }
+  })
+}
+
+test "an id in two users' ranges is freed by stopping one, unless either is kept" with scenarios {
+  with_four_homes(boss => {
+    report(enroll(boss, "x"), "{ann_line}bo:150000:65536\n", [], [150_999])
+    plan = drain(boss)
+    expect stops_in(plan) == ["x bo subuid 150999"] and totals_in(plan) == "0 0 1 then 1 1 0"
+    expect changes_in(plan) == ["x subuid bo:215536:65536"]
+
+    for entry in [`{"user":"ann"}`, `{"user":"bo"}`] {
+      kept = drain_keeping(boss, entry)
+      expect stops_in(kept) == [] and kept.int_at("after.blocked.size") == 1
+      expect kept.json_at("after") == boss.get("/fix").body
+    }
+  })
+}
+
+test "a stop for subuid's sake doesn't free a gid in a kept user's range" with scenarios {
+  with_rebuilt_fleet((boss, agents) => {
+    subgid = "di:100000:10\nzed:100005:10\n"
+    sent = Report { subuid: rebuilt_file, subgid, volumes: ["v"], uids: [100_999], gids: [100_007] }
+    expect agents[2].put("/report", json.encode(sent)).status() == 200
+    expect drain(boss).json_at("after.blocked") == "[]"
+
+    plan = drain_keeping(boss, `{"user":"zed"}`)
+    expect stops_in(plan) == ["c di subuid 100999"] and totals_in(plan) == "3 6 3 then 1 4 3"
+    expect plan.json_at("after.blocked") == boss.get("/fix").json_at("blocked")
+  })
+}
+
+test "a drain says which entry has a typo" with scenarios {
+  with_rebuilt_fleet((boss, agents) => {
+    _ = enroll(boss, "e")
+    set_home(boss, "fay", "v")
+    report(agents[0], "{usual_file}fay:1\n", ["v"])
+    expect drain(boss).json_at("after.unreported") == `["e"]`
+
+    for (entry, why) in [
+      ("\{\}", "needs a host, a user or both"),
+      (`{"host":null}`, "needs a host, a user or both"),
+      (`{"host":"e"}`, "names a host that has no report"),
+      (`{"host":"nope"}`, "names a host that has no report"),
+      (`{"host":"","user":"di"}`, "names a host that has no report"),
+      (`{"user":"dii"}`, "names a user who has no range in any report"),
+      (`{"host":"c","user":"fay"}`, "names a user who has no range in any report"),
+    ] {
+      expect drain_keeping(boss, entry).status() == 400
+      refused = drain_keeping(boss, `{"host":"a"},` + entry)
+      expect refused.status() == 400 and refused.text_at("field") == "keep[1]"
+      expect refused.text_at("message") == "keep[1]: {why}"
+    }
+  })
+}
+
+test "a drain never passes over a part of the body that it can't read" with scenarios {
+  with_rebuilt_fleet((boss, _) => {
+    for body in [
+      `{"kep":[{"user":"di"}]}`,
+      `{"keep":[{"host":"a","usr":"di"}]}`,
+      `{"keep":[{"user":"di","user":"bo"}]}`,
+      `{"keep":[{"user":"di"}],"keep":[]}`,
+      `{"keep":{"user":"di"}}`,
+      `{"keep":null}`,
+      `[{"user":"di"}]`,
+    ] {
+      expect boss.post("/drain", body).status() == 400
+    }
   })
 }
 
