@@ -1,8 +1,6 @@
 // The model here goes id by id, from the words of NOTES.md. It asks the real planner for each fix.
 import random
-import ./samples {
-  crowded_fleet, fleet_of, host, ids_of, linked_with, packed_fleet, ragged_fleet, users,
-}
+import ./samples { any_fleet, fleet_of, host, ids_of, linked_with, users }
 
 // Each stop as "host user id", with only subuid files.
 fn stops_on(take hosts: List<Host>) -> List<Text> {
@@ -101,14 +99,6 @@ fn model(uids: Fleet, gids: Fleet, kept: Kept, first_free: Id) -> Drain {
   }
 
   Drain { stops: found.values().sorted_by(it => "{it.host} {it.user}"), now }
-}
-
-fn any_fleet(edit rng: random.Rng) -> Fleet {
-  match rng.below(3) {
-    0 => crowded_fleet(edit rng)
-    1 => ragged_fleet(edit rng, 0)
-    else => packed_fleet(edit rng)
-  }
 }
 
 test "a drain stops just the users whose ranges are in the way" (seed: u64) {

@@ -1,6 +1,7 @@
 // These tests run the real server on a simulated network, disk and clock.
 import csv
 import json
+import random
 import tasks
 import server/access_test { Customer }
 import server/fakes
@@ -9,8 +10,10 @@ import server/scenarios {
   Reply, TestClient, anonymous, as_user, day, kill, power_loss, send_sigterm, start, wait,
 }
 import server/two_worlds
+import ./fleet { Host }
 import ./ranges { Id }
 import ./reports { Report, VolumeName }
+import ./samples { any_fleet, ids_of, users }
 
 fn with_server(scene: fn()) {
   scenarios.run(main, settings: ["ADMIN_NAME=boss", "ADMIN_PASSWORD=boss password"], scene)
@@ -797,6 +800,95 @@ test "a drain never passes over a part of the body that it can't read" with scen
     ] {
       expect boss.post("/drain", body).status() == 400
     }
+  })
+}
+
+// The ids that the host's agent reports once these users have stopped on it.
+fn owned_after(on: Host, stopped: [Text], kept: [Text]) -> List<Id> {
+  on.in_use.filter(id => {
+    kept.any(user => ids_of(on.file, user).has(id))
+      or not stopped.any(user => ids_of(on.file, user).has(id))
+  })
+}
+
+fn report_both(agent: TestClient, uids: Host, gids: Host, stopped: [Text], kept: [Text]) {
+  sent = Report {
+    subuid: uids.file,
+    subgid: gids.file,
+    volumes: uids.volumes.map(volume => VolumeName(volume)),
+    uids: owned_after(uids, stopped, kept),
+    gids: owned_after(gids, stopped, kept),
+  }
+
+  expect agent.put("/report", json.encode(sent)).status() == 200
+}
+
+// A fix's files as a drain gives them.
+fn without_text(fix: Reply) -> Text {
+  files = List.filled_by(fix.int_at("files.size"), at => {
+    ["host", "file", "changes"].map(it => "\"{it}\":{fix.json_at("files.{at}.{it}")}").join(",")
+  })
+
+  "[" + files.map(it => "\{{it}\}").join(",") + "]"
+}
+
+test "once just what's listed has stopped, the fix is the one that was promised" (seed: u64)
+    with scenarios {
+  var rng = random.new(seed)
+  (uids, gids) = (any_fleet(edit rng), any_fleet(edit rng))
+  count = min(uids.hosts.size, gids.hosts.size)
+  with_server(() => {
+    kill()
+    start(["FIRST_FREE_ID=10"])
+    boss = log_in("boss")
+    for user, volume in uids.homes { set_home(boss, user, volume) }
+
+    var agents = List<TestClient>(), kept = List<List<Text>>(), entries = List<Text>()
+    for index, on in uids.hosts[..count] {
+      agents.push(enroll(boss, on.name))
+      report_both(agents[index], on, gids.hosts[index], [], [])
+      kept.push(users.filter(user => not ids_of(on.file, user).is_empty() and rng.below(6) == 0))
+      for user in kept[index] {
+        entries.push(json.object().put("host", on.name).put("user", user).finish())
+      }
+    }
+
+    today = boss.get("/fix")
+    plan = drain_keeping(boss, entries.join(","))
+    expect boss.get("/fix").body == today.body
+    for index, on in uids.hosts[..count] {
+      stopped = users.filter(user => stops_in(plan).any(it => it.starts_with("{on.name} {user} ")))
+      expect not stopped.any(user => kept[index].has(user))
+      report_both(agents[index], on, gids.hosts[index], stopped, kept[index])
+    }
+
+    fix = boss.get("/fix")
+    expect plan.json_at("after.files") == without_text(fix)
+    for list in ["blocked", "left_out", "unreported"] {
+      expect plan.json_at("after.{list}") == fix.json_at(list)
+    }
+
+    expect totals_in(plan) == "{size_of(today)} then {size_of(fix)}"
+  })
+}
+
+fn size_of(fix: Reply) -> Text {
+  changes = List.filled_by(fix.int_at("files.size"), at => fix.int_at("files.{at}.changes.size"))
+  "{changes.size} {changes.sum()} {fix.int_at("left_out.size")}"
+}
+
+test "a drain that's asked for as a host reports is all of one moment" with scenarios {
+  with_rebuilt_fleet((boss, agents) => {
+    before = drain(boss)
+    (during, _) = simulate(
+      only: [],
+      () => tasks.all(
+        () => drain(boss),
+        () => agents[2].put("/report", report_json(rebuilt_file, ["v"], [165_541])),
+      ),
+    )
+    expect stops_in(drain(boss)) == ["c cy subuid 165541"]
+    expect during.body == before.body or during.body == drain(boss).body
   })
 }
 

@@ -86,6 +86,14 @@ pub fn packed_fleet(edit rng: random.Rng) -> Fleet {
   fleet_of(hosts)
 }
 
+pub fn any_fleet(edit rng: random.Rng) -> Fleet {
+  match rng.below(3) {
+    0 => crowded_fleet(edit rng)
+    1 => ragged_fleet(edit rng, 0)
+    else => packed_fleet(edit rng)
+  }
+}
+
 pub const users: List<Text> = ["ann", "bo", "cy", "di"]
 
 pub fn ids_of(file: Str, user: Str) -> Set<Int> {
