@@ -18,6 +18,11 @@ data Report is Json {
 data Conflicts is Json { total: Int }
 data NewFile is Json { host: Text, file: Text, text: Text }
 data Fix is Json { files: List<NewFile>, blocked: List<json.RawJson>, left_out: List<json.RawJson> }
+data Totals is Json { files: Int, changes: Int, left_out: Int }
+data Gain is Json { now: Totals, after: Totals }
+data Stop is Json { host: Text, user: Text, file: Text, id: Int }
+data Drain is Json { stop: List<Stop>, totals: Gain }
+data Kept is Json { host: Text, user: Text }
 
 const host_count = 200
 const user_count = 1_000
@@ -68,6 +73,12 @@ fn ask_for_fix(admin: web.Client) -> Fix {
   json.decode<Fix>(admin.request("/fix", large_reply).body)
 }
 
+fn ask_for_drain(admin: web.Client, keep: List<Kept>) -> Drain {
+  body = json.object().put("keep", keep).finish()
+  request = web.Request { ..large_reply, method: "POST", body: :bytes("application/json", body) }
+  json.decode<Drain>(admin.request("/drain", request).body)
+}
+
 fn start_of(user: Int) -> Int { 100_000 + 65_536 * user }
 
 // The fleet's file, in which one user's range may have been edited into the next user's.
@@ -95,6 +106,36 @@ fn expect_only_large_is_fixed(admin: web.Client) {
 
   if fix.blocked.size != 2 or fix.left_out.size != (host_count + 1) * 2 {
     panic("the flood doesn't block a user")
+  }
+}
+
+// A host that was rebuilt in reverse order joins 999 others, and has two containers running.
+fn drain_a_rebuilt_host(admin: web.Client, url: Url) {
+  usual = fleet_file(none)
+  for host in 0..999 { report(enroll(admin, url, "h{host}"), usual, "nfs", []) }
+  last = user_count - 1
+  file = List.filled_by(user_count, at => "u{last - at}:{start_of(at)}:65536\n").join("")
+  report(enroll(admin, url, "rebuilt"), file, "nfs", [start_of(0), start_of(1)])
+
+  // Keeping users who are idle makes no difference, but for the size of the request.
+  idle = List.filled_by(100 * user_count, at => Kept { host: "h{at % 100}", user: "u{at / 100}" })
+  plan = ask_for_drain(admin, idle)
+  if plan.stop.map(it => "{it.host} {it.user}") != ["rebuilt u998", "rebuilt u999"]
+      or plan.totals.now.files != 2_000
+      or plan.totals.after != Totals { files: 2, changes: user_count * 2, left_out: 0 } {
+    panic("the drain doesn't spare the other hosts")
+  }
+}
+
+// One user has all but one of a file's lines, and runs in each. Only the last is in someone's way.
+fn drain_the_longest_file(admin: web.Client, large: web.Client) {
+  ids = List.filled_by(max_lines - 1, line => flood_start(line))
+  last = ids[ids.size - 1]
+  report(large, ids.map(id => "di:{id}:10\n").join("") + "ed:{last}:5\n", "scratch", ids)
+  plan = ask_for_drain(admin, [])
+  if plan.stop.filter(it => it.host == "large")
+      != [Stop { host: "large", user: "di", file: "subuid", id: last }] {
+    panic("the wrong range is in the way")
   }
 }
 
@@ -173,6 +214,14 @@ fn main() {
   if stuck.blocked.size != 2 or stuck.left_out.size != (host_count + 2) * 2 {
     panic("the wrong hosts are left out")
   }
+
+  drain_the_longest_file(admin, large)
+
+  for host in List.filled_by(host_count, host => "h{host}") + ["large", "flood", "stuck"] {
+    _ = admin.request("/hosts/{host}", web.Request { method: "DELETE" })
+  }
+
+  drain_a_rebuilt_host(admin, url)
 
   if exec.stop(server, :term, 10s) is not :exited(0) { panic("the server didn't stop cleanly") }
 }
