@@ -3,8 +3,9 @@ import json { Json }
 import ./fix { Fix }
 import ./fleet { Fleet, Host, link_hosts }
 import ./patch { Patch }
-import ./ranges { Id }
+import ./ranges { Id, has_id }
 import ./reports { FileKind }
+import ./safety { none_overlap, stands_in_for }
 import ./stopping { Containers, once_stopped }
 import ./subid_file { Entry, entries }
 
@@ -29,6 +30,8 @@ pub data Drain { stops: List<Stop>, now: Totals }
 
 // `uids` and `gids` are the fleet as it's seen through subuid and subgid.
 pub fn plan(uids: Fleet, gids: Fleet, keep: Containers, first_free: Id) -> Drain {
+  claim every it in result.stops { not keep.has(it.host, it.user) }
+
   var now = Totals {}
   var stops = stops_for(uids, :subuid, keep, first_free, edit now)
   stops.append(stops_for(gids, :subgid, keep, first_free, edit now))
@@ -45,6 +48,9 @@ fn stops_for(
   first_free: Id,
   edit now: Totals,
 ) -> List<Stop> {
+  // A kept user's ids stay owned, so the quiet fix protects their ranges and none is in the way.
+  claim every it in result { not keep.has(it.host, it.user) }
+
   labels = link_hosts(fleet.hosts.size, fleet.accounts())
   today = fix.propose(fleet, first_free)
   for proposed in today.patches { now.add(proposed) }
@@ -77,22 +83,60 @@ fn is_better(quiet: Totals, today: Totals) -> Bool {
   today.left_out > 0 or today.changes > quiet.changes
 }
 
+spec fn is_in_the_way(current: Entry, quiet: [Entry], in_use: [Id]) -> Bool {
+  (any id in in_use { has_id(current.range, id) })
+    and not any new in quiet { stands_in_for(new, current, in_use) }
+}
+
 // `quiet` is the entries that the quiet fix gives the host.
-fn in_the_way(host: Host, file: FileKind, take quiet: List<Entry>) -> List<Stop> {
-  quiet.sort_by_int(entry => entry.range.start)
-  var stops = List<Stop>()
-  for current in entries(host.file) {
+fn in_the_way(host: Host, file: FileKind, quiet: [Entry]) -> List<Stop> {
+  proved require none_overlap(quiet)
+  claim every it in result {
+    it.host == host.name and any current in entries(host.file) {
+      current.user == it.user and is_in_the_way(current, quiet, host.in_use)
+    }
+  }
+
+  claim every current in entries(host.file) {
+    if is_in_the_way(current, quiet, host.in_use) {
+      any it in result { it.user == current.user }
+    }
+  }
+
+  var by_start = copy quiet, stops = List<Stop>()
+  by_start.sort_by_int(entry => entry.range.start)
+  lines = entries(host.file)
+  for done, current in lines {
+    invariant every earlier in lines[..done] {
+      if is_in_the_way(earlier, quiet, host.in_use) {
+        any it in stops { it.user == earlier.user }
+      }
+    }
+
     owned = current.range.select(host.in_use)
     id = owned.first() else continue
-    can_run_on = quiet.get(quiet.partition_point(it => it.range.end() <= id)) is some(new)
+    can_run_on = entry_with(by_start, id) is some(new)
       and new.user == current.user
-      and new.range.start <= id
       and owned[owned.size - 1] < new.range.end()
       and new.range.count >= current.range.count
+    prove can_run_on == not is_in_the_way(current, quiet, host.in_use)
     if not can_run_on {
       stops.push(Stop { host: host.name, user: current.user, file, id })
     }
   }
 
   stops
+}
+
+fn entry_with(by_start: [Entry], id: Id) -> read Entry? {
+  proved require every i in 0..by_start.size {
+    every j in 0..i { by_start[j].range.end() <= by_start[i].range.start }
+  }
+
+  claim every entry in by_start {
+    if has_id(entry.range, id) { result == entry }
+  }
+
+  entry = try by_start.get(by_start.partition_point(it => it.range.end() <= id))
+  if entry.range.start <= id { entry } else { none }
 }

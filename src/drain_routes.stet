@@ -5,7 +5,7 @@ import settings
 import server/http { Request, SignedIn }
 import server/verbs { Verbs }
 import ./drain { Stop, Totals }
-import ./fix_routes { Blocked, LeftOut, Policy }
+import ./fix_routes { Blocked, FixResponse, LeftOut, Policy }
 import ./patch { Change }
 import ./ranges { Id }
 import ./reports { FileKind }
@@ -14,6 +14,8 @@ import ./stopping { Containers, once_stopped }
 import ./subid_file { entries }
 
 pub fn add_routes(edit router: http.Router<Text>) {
+  claim before http.Router.adds(_, route, _) { not route.writes }
+
   // There's room to keep each of 1,000 users on each of 1,000 hosts, one by one.
   router.with(http.Options { max_body: 64 << 20 }, group => group.read("POST /drain", show))
 }
@@ -21,6 +23,10 @@ pub fn add_routes(edit router: http.Router<Text>) {
 // A host alone keeps everyone's containers on it, and a user alone keeps theirs everywhere.
 data Kept is Json { host: Text? = none, user: Text? = none }
 data DrainRequest is Json { keep: List<Kept> = [] }
+
+spec fn Kept.covers(self, host: Text, user: Text) -> Bool {
+  (@host is none or @host == host) and (@user is none or @user == user)
+}
 
 // It has no text, since pushing it early would take ids from running containers.
 data FileChanges is Json { host: Text, file: FileKind, changes: List<Change> }
@@ -30,6 +36,18 @@ data LaterFix is Json {
   blocked: List<Blocked>,
   left_out: List<LeftOut>,
   unreported: List<Text>,
+}
+
+spec fn LaterFix.is_preview_of(self, whole: FixResponse) -> Bool {
+  @files.size == whole.files.size
+    and (every index, it in whole.files {
+      @files[index].host == it.host
+        and @files[index].file == it.file
+        and @files[index].changes == it.changes
+    })
+    and @blocked == whole.blocked
+    and @left_out == whole.left_out
+    and @unreported == whole.unreported
 }
 
 fn LaterFix.totals(self) -> Totals {
@@ -49,8 +67,25 @@ fn show(_: SignedIn<Text>, request: Request, body: DrainRequest) -> DrainRespons
 }
 
 fn response_for(state: State, kept: [Kept], first_free_id: Id) -> DrainResponse {
+  claim if succeeds {
+    every stop in result.stop {
+      every it in kept { not it.covers(stop.host, stop.user) }
+    }
+  }
+
+  claim if succeeds {
+    result.after.is_preview_of(
+      fix_routes.response_from(
+        state,
+        once_stopped(state.fleet(:subuid), containers_listed(result.stop), containers_kept(kept)),
+        once_stopped(state.fleet(:subgid), containers_listed(result.stop), containers_kept(kept)),
+        first_free_id,
+      )
+    )
+  }
+
   refuse_typos(state, kept)
-  keep = containers_in(kept)
+  keep = containers_kept(kept)
   planned = drain.plan(state.fleet(:subuid), state.fleet(:subgid), keep, first_free_id)
   after = fix_once_stopped(state, planned.stops, keep, first_free_id)
   totals = Gain { now: planned.now, after: after.totals() }
@@ -90,7 +125,13 @@ fn users_with_ranges(state: State) -> Set<Text> {
   users
 }
 
-fn containers_in(kept: [Kept]) -> Containers {
+fn containers_kept(kept: [Kept]) -> Containers {
+  claim every host: Text {
+    every user: Text {
+      result.has(host, user) == any it in kept { it.covers(host, user) }
+    }
+  }
+
   var keep = Containers {}
   for it in kept {
     match (it.host, it.user) {
@@ -104,9 +145,20 @@ fn containers_in(kept: [Kept]) -> Containers {
   keep
 }
 
-fn fix_once_stopped(state: State, stops: [Stop], keep: Containers, first_free_id: Id) -> LaterFix {
+fn containers_listed(stops: [Stop]) -> Containers {
+  claim every host: Text {
+    every user: Text {
+      result.has(host, user) == any it in stops { it.host == host and it.user == user }
+    }
+  }
+
   var listed = Containers {}
   for it in stops { listed.add(it.host, it.user) }
+  listed
+}
+
+fn fix_once_stopped(state: State, stops: [Stop], keep: Containers, first_free_id: Id) -> LaterFix {
+  listed = containers_listed(stops)
   uids = once_stopped(state.fleet(:subuid), listed, keep)
   gids = once_stopped(state.fleet(:subgid), listed, keep)
   later = fix_routes.response_from(state, uids, gids, first_free_id)

@@ -21,7 +21,7 @@ pub spec fn none_overlap(lines: [Entry]) -> Bool {
 }
 
 // `new` is the same user's. If `current` is in use, it's as large, and has each id that's in use.
-spec fn stands_in_for(new: Entry, current: Entry, in_use: [Id]) -> Bool {
+pub spec fn stands_in_for(new: Entry, current: Entry, in_use: [Id]) -> Bool {
   new.user == current.user and every id in in_use {
     if has_id(current.range, id) {
       has_id(new.range, id) and new.range.count >= current.range.count

@@ -40,6 +40,17 @@ pub fn once_stopped(fleet: Fleet, stop: Containers, keep: Containers) -> Fleet {
   claim result.hosts.size == fleet.hosts.size and result.homes == fleet.homes
   claim every index, host in fleet.hosts { is_once_stopped(result.hosts[index], host, stop, keep) }
 
+  // The harm to rule out: a kept container never seems to have stopped.
+  claim every index, host in fleet.hosts {
+    every entry in entries(host.file) {
+      every id in host.in_use {
+        if keep.has(host.name, entry.user) and has_id(entry.range, id) {
+          result.hosts[index].in_use.has(id)
+        }
+      }
+    }
+  }
+
   Fleet { ..fleet, hosts: fleet.hosts.map(host => host_once_stopped(host, stop, keep)) }
 }
 
