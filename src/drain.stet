@@ -48,7 +48,6 @@ fn stops_for(
   first_free: Id,
   edit now: Totals,
 ) -> List<Stop> {
-  // A kept user's ids stay owned, so the quiet fix protects their ranges and none is in the way.
   claim every it in result { not keep.has(it.host, it.user) }
 
   labels = link_hosts(fleet.hosts.size, fleet.accounts())
@@ -64,6 +63,13 @@ fn stops_for(
   for index, host in fleet.hosts {
     label = labels[index]
     if quiet.patches[index] is some(it) and is_better(quiet_by_set[label], today_by_set[label]) {
+      // A kept user's ids stay owned, so the quiet fix protects their ranges.
+      prove every current in entries(host.file) {
+        if keep.has(host.name, current.user) {
+          any new in entries(it.text) { stands_in_for(new, current, host.in_use) }
+        }
+      }
+
       stops.append(in_the_way(host, file, entries(it.text)))
     }
   }
@@ -105,14 +111,7 @@ fn in_the_way(host: Host, file: FileKind, quiet: [Entry]) -> List<Stop> {
 
   var by_start = copy quiet, stops = List<Stop>()
   by_start.sort_by_int(entry => entry.range.start)
-  lines = entries(host.file)
-  for done, current in lines {
-    invariant every earlier in lines[..done] {
-      if is_in_the_way(earlier, quiet, host.in_use) {
-        any it in stops { it.user == earlier.user }
-      }
-    }
-
+  for current in entries(host.file) {
     owned = current.range.select(host.in_use)
     id = owned.first() else continue
     can_run_on = entry_with(by_start, id) is some(new)
