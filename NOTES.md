@@ -82,7 +82,10 @@ Fixes
 
 Drains
 - An entry in `keep` is refused if it has neither field, names a host that has no report, or names a
-  user who has no range in any report.
+  user who has no range in any report. Only the first such entry is named.
+- An entry with both fields is accepted even if that user's ranges are all on other hosts, and then
+  it protects nothing.
+- A null `host` or `user` counts as missing. A null `keep`, or an unknown field, is refused.
 - Stopping a user on a host frees every owned id in their ranges there, in both files, even one
   that's in someone else's range too. An id in a kept user's range there stays owned, and so does
   one outside every range.
@@ -92,3 +95,6 @@ Drains
 - Where they're worthwhile, a range in use is in the way unless the quiet fix leaves its user a
   range on that host with every id that's owned in it, and at least as many ids. A user has to stop
   on a host just when one of their ranges there is in the way.
+- A drain takes each of a user's lines as a range of its own, even if they overlap.
+- A malformed line grants no range, so keeping its user alone protects none of its ids that are in
+  someone else's range.

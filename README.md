@@ -45,6 +45,7 @@ Then look at the conflicts, and ask for a fix. Here it moves Bo, since Ann has a
 | `GET /conflicts` | Lists conflicts by user and host. Takes `user`, `host`, `offset` and `limit` (1,000, or up to 10,000) |
 | `GET /conflicts.csv` | All of them as a sheet. Takes `user` and `host` |
 | `GET /fix` | Proposes a fix |
+| `POST /drain` | Says which containers to stop for a better fix, and saves nothing. Takes `keep`, up to 64 MiB |
 | `GET /hosts`, `GET /hosts/NAME` | When each host last reported, or one host's report |
 | `POST /hosts`, `POST /hosts/NAME/key` | Enrolls a host, or replaces its key. Ten minutes after logging in, these need `password` too |
 | `DELETE /hosts/NAME` | Forgets a host, its report and its key |
@@ -82,6 +83,55 @@ on disk under the old ids, and their ownership is yours to change.
 With 1,000 hosts of 1,000 users, a fix took 4 s and 280 MB with a line wrong in each file, and 5 s
 and 650 to 850 MB with every line wrong. A request may use 2 GiB and a minute of CPU time. That's
 enough to list 8 million conflicts, and with many more you have to filter them by host.
+
+## Draining
+
+One container on a rebuilt host can make a fix rewrite every other host, or block it. A drain says
+which containers to stop first, and what you'd gain. Say that a, b and c mount four users' homes, c
+was rebuilt with their ranges in reverse order, and Di has a container on it.
+
+**1. Ask for a plan,** and keep the jobs that mustn't stop. A `host` alone keeps everyone's
+containers on it, a `user` alone keeps theirs everywhere, and both keep that user's on that host. To
+keep nothing, send `{}`.
+
+    curl -H "$admin" 127.0.0.1:8080/drain --json '{
+      "keep": [{"host": "a"}, {"host": "c", "user": "bo"}]}'
+
+    {"stop": [{"host": "c", "user": "di", "file": "subuid", "id": 100999}],
+     "after": {"files": [{"host": "c", "file": "subuid", "changes": [...]}],
+               "blocked": [], "left_out": [], "unreported": []},
+     "totals": {"now": {"files": 3, "changes": 6, "left_out": 0},
+                "after": {"files": 1, "changes": 4, "left_out": 0}}}
+
+An entry that has neither field, or names a host with no report or a user with no range in any
+report, gets a 400. Its `field` says which entry, from `keep[0]` on.
+
+**2. See whether it's worth it.** `after` is the fix that you'd get once just those in `stop` have
+stopped, and `totals` compares it with today's. Here it changes one file in place of three. `stop`
+is empty if stopping everyone who isn't kept would gain nothing, and NOTES.md has the exact rules.
+
+**3. Stop all of each listed user's containers on that host.** To help you find them, `id` is one
+that they own in a range that's in the way: a uid if `file` is subuid, and otherwise a gid.
+
+**4. Wait for those hosts' agents to report again.** Until then, `GET /fix` gives today's fix.
+
+**5. Ask for `GET /fix`, and push its files** as usual. If nothing else has changed, it has just the
+changes in `after`. Don't make those from the plan, which has no `text` because pushing early would
+take ids from running containers. Start the containers again only after the push.
+
+A drain has these limits:
+- The list isn't always the shortest. It has everyone who's in the way of the fix that there would
+  be with all but the kept containers stopped, and stopping fewer might do as well.
+- `after` needn't be that fix, and now and then it's no better than today's. So read `totals`.
+- An id in two users' ranges may be either's, since agents don't say whose a container is. Unless
+  one of them is kept, a drain takes it to be freed when either stops. If it's the other's, it stays
+  owned, and the fix won't be the one in `after`. So check whose container has `id` before you stop
+  it.
+- An id outside every range stays owned, so no drain ends a file's doubt.
+
+A drain works out three fixes. With 1,000 hosts of 1,000 users, it took 7 s and 280 MB with one host
+rebuilt, and 11 to 14 s and up to 930 MB with every line wrong. With every user blocked on every
+host, and each of those kept by name, it took 15 s and 1.7 GB.
 
 ## What's proved and what's tested
 
@@ -128,6 +178,15 @@ Nothing checks its size in bytes.
 - A file in doubt has the same text once the files are pushed.
 - Each user that the planner blocks is in `blocked`.
 
+**Proved** about a drain, up to the record that's written as JSON:
+- `stop` has no host and user that an entry in `keep` covers.
+- `after` has the changes, blocks and left-out files that the code behind `GET /fix` gives for the
+  stored fleet, less the ids in the listed users' ranges on their hosts. No other id is taken out,
+  and nor is one in a kept user's range.
+- Given a host's new file, the users found to be in its way are just those with a range in use that
+  it doesn't leave them. Which hosts are asked about, and with which file, is only tested.
+- Its route is a read, which the compiler doesn't let save anything.
+
 **Proved** about the routes:
 - Each one but `POST /login` and `GET /healthz` is declared to need a session or a key. Which of
   those it takes is only tested.
@@ -155,6 +214,11 @@ Nothing checks its size in bytes.
 - That one host's flood of ranges doesn't keep hosts that aren't linked to it from their fix.
 - Which range a user gets, and a fix's `reason`, `running_on`, `reported_at`, `replaces_sha256` and
   `unreported`.
+- Where a drain's stops are worthwhile, their order, `file` and `id`, and today's totals. That's
+  compared with a slow model on random fleets.
+- That once the listed users have stopped and their hosts have reported, `GET /fix` gives what
+  `after` and its totals promised. That runs through the routes, on random fleets.
+- Which entries in `keep` are refused, and that a drain's reply has no file to push.
 - That a report is stored as it was sent, that the routes pass the stored data and `FIRST_FREE_ID`
   to the proved functions, and that their answers reach the JSON and the CSV.
 - Who may call each route, and that no reply to an agent or a stranger depends on another host's
