@@ -1,7 +1,12 @@
 # Notes
 
 ## Open questions
-None.
+- Should `retire` take a range that's in use? The ticket takes out every range, but rule 5 and
+  SPEC.md say that a fix never takes a running container's id. So the user is blocked for now, and
+  the file is left out. Rules 4 and 11 hold a retirement back in the same way (see Retiring).
+- Should a retired user's ids be kept from others in the same fix? The ticket warns only of a later
+  one, but also gives everyone the ranges that they'd get if the lines were already gone. For now
+  that decides it, so the fix that frees the ids may hand them out too.
 
 ## What must always hold
 1. A file that's read and written back has the same lines.
@@ -23,6 +28,9 @@ None.
     changes, blocks and left-out files that its `after` promised.
 14. A drain never lists a container that I kept, or counts on its stopping.
 15. A drain changes nothing, and gives me no file to push.
+16. Once I push a fix that retires a user, they have no range in any file that it didn't list in
+    `left_out`.
+17. Asking to retire someone changes nothing that's stored.
 
 ## Other rules
 Files and reports
@@ -79,6 +87,18 @@ Fixes
   have it. So one host's `ann:0:65536` can't spread.
 - An id that a container owns outside every range on its host is reserved too. It goes only to a
   user who has it on another host that mounts their home.
+
+Retiring
+- A retired user is blocked if a container owns an id in one of their ranges, even an id that's in
+  someone else's range too. They get one entry in `blocked` for each kind of file on the hosts that
+  mount their home, and one for each such file on any other host.
+- Taking a line out is a change like any other, so it's held back from a file in doubt.
+- A retired user's malformed lines stay, and a name that has only those is refused.
+- A retired user's home links hosts only to keep their ranges the same: if a file that's left out
+  has one of their lines, every host that mounts their home is left out too.
+- Everyone else is placed as if the retired users' lines were gone, so a range that moves may take
+  their ids.
+- Only the first wrong `retire` is named.
 
 Drains
 - An entry in `keep` is refused if it has neither field, names a host that has no report, or names a
