@@ -53,7 +53,7 @@ pub fn propose(fleet: Fleet, first_free: Id) -> Fix {
   claim every index, host in fleet.hosts {
     if result.patches[index] is some(Patch { text, .. }) {
       none_overlap(entries(text))
-        and protects_use(entries(host.file), entries(text), host.in_use)
+        and protects_use(entries(host.file), entries(text), host.in_use, Set())
         and none_shrinks(entries(host.file), entries(text), host.in_use)
         and other_lines(text) == other_lines(host.file)
     }

@@ -135,7 +135,7 @@ pub fn is_safe_once_pushed(
     text == host.file
   } else {
     none_overlap(after)
-      and protects_use(before, after, host.in_use)
+      and protects_use(before, after, host.in_use, Set())
       and none_shrinks(before, after, host.in_use)
       and keeps_other_lines
   }

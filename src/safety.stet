@@ -29,15 +29,30 @@ pub spec fn stands_in_for(new: Entry, current: Entry, in_use: [Id]) -> Bool {
   }
 }
 
-pub spec fn protects_use(before: [Entry], after: [Entry], in_use: [Id]) -> Bool {
+// Only a retired user's range may go with nothing in its place, and only if it's idle.
+spec fn may_go(current: Entry, in_use: [Id], retired: Set<Text>) -> Bool {
+  retired.has(current.user) and every id in in_use { not has_id(current.range, id) }
+}
+
+pub spec fn protects_use(
+  before: [Entry],
+  after: [Entry],
+  in_use: [Id],
+  retired: Set<Text>,
+) -> Bool {
   every current in before {
-    any new in after { stands_in_for(new, current, in_use) }
+    may_go(current, in_use, retired) or any new in after { stands_in_for(new, current, in_use) }
   }
 }
 
 // The harm that those two rules prevent: a container's id never passes to another user.
-pub proof fn owned_ids_keep_their_user(before: [Entry], after: [Entry], in_use: [Id]) {
-  require none_overlap(after), protects_use(before, after, in_use)
+pub proof fn owned_ids_keep_their_user(
+  before: [Entry],
+  after: [Entry],
+  in_use: [Id],
+  retired: Set<Text>,
+) {
+  require none_overlap(after), protects_use(before, after, in_use, retired)
   claim every id in in_use {
     every current in before {
       every new in after {
@@ -64,17 +79,29 @@ pub spec fn none_shrinks(before: [Entry], after: [Entry], in_use: [Id]) -> Bool 
   }
 }
 
+pub spec fn none_retired(lines: [Entry], retired: Set<Text>) -> Bool {
+  every entry in lines { not retired.has(entry.user) }
+}
+
 // `before` and `after` are the entries of the host's file and of `file`.
-pub fn is_safe_on_host(host: Host, file: Str, before: [Entry], after: [Entry]) -> Bool {
+pub fn is_safe_on_host(
+  host: Host,
+  file: Str,
+  before: [Entry],
+  after: [Entry],
+  retired: Set<Text> = Set(),
+) -> Bool {
   claim if result {
-    none_overlap(after) and protects_use(before, after, host.in_use)
+    none_overlap(after) and protects_use(before, after, host.in_use, retired)
   }
 
+  claim if result { none_retired(after, retired) }
   claim if result { none_shrinks(before, after, host.in_use) }
   claim if result { other_lines(file) == other_lines(host.file) }
 
   has_no_overlap(after)
-    and keeps_use(before, after, host.in_use)
+    and keeps_use(before, after, host.in_use, retired)
+    and not after.any(entry => retired.has(entry.user))
     and other_lines(file) == other_lines(host.file)
 }
 
@@ -97,10 +124,10 @@ pub fn has_no_overlap(lines: [Entry]) -> Bool {
   true
 }
 
-fn keeps_use(before: [Entry], after: [Entry], in_use: [Id]) -> Bool {
+fn keeps_use(before: [Entry], after: [Entry], in_use: [Id], retired: Set<Text>) -> Bool {
   require in_use.is_sorted()
   proved require none_overlap(after)
-  claim if result { protects_use(before, after, in_use) }
+  claim if result { protects_use(before, after, in_use, retired) }
   claim if result { none_shrinks(before, after, in_use) }
 
   // These two only say where to look.
@@ -117,6 +144,7 @@ fn keeps_use(before: [Entry], after: [Entry], in_use: [Id]) -> Bool {
     }
 
     used = current.range.select(in_use)
+    if used.is_empty() and retired.has(current.user) { continue }
     found = match used.first() {
       some(id) => by_start.get(by_start.partition_point(at => after[at].range.end() <= id))
       none => by_user.get(current.user)

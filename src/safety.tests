@@ -1,9 +1,9 @@
 import ./samples { fleet_of, host }
 import ./subid_file { entries }
 
-fn allows(before: Str, in_use: [Id], after: Str) -> Bool {
+fn allows(before: Str, in_use: [Id], after: Str, retired: [Text] = []) -> Bool {
   (current, file) = (host("a", before, in_use), host("a", after).file)
-  is_safe_on_host(current, file, entries(current.file), entries(file))
+  is_safe_on_host(current, file, entries(current.file), entries(file), Set.of(retired))
 }
 
 test "ranges may touch, but not overlap" {
@@ -50,6 +50,16 @@ test "an id that a user has twice counts once" {
 test "an idle range may move or shrink, but its user keeps one" {
   expect allows("ann:10:10", [9, 20], "ann:50:5")
   expect not allows("ann:10:10", [], "bo:10:10")
+}
+
+test "a retired user keeps no range, and nobody else goes with them" {
+  file = "ann:10:10 bo:20:10 bo:40:5"
+  expect allows(file, [19, 30], "ann:10:10", ["bo"]) and allows(file, [], "", ["ann", "bo"])
+  expect not allows(file, [], each(file, "ann:10:10 bo:40:5", "ann:10:10 bo:90:1", ""), ["bo"])
+}
+
+test "a retired user's range can't go while it's in use, even if the id is in another's too" {
+  expect not allows("ann:10:15 bo:20:10", [Id(each(20, 29))], "ann:10:15", ["bo"])
 }
 
 test "malformed lines and remarks stay" {
