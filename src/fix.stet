@@ -75,6 +75,7 @@ pub fn propose(fleet: Fleet, first_free: Id) -> Fix {
     fleet.hosts.map(host => entries(host.file)),
     result.left_out(),
     result.blocked(),
+    Set(),
   )
 
   // A fix can't take in just one of two hosts that share a user, whichever has the range.

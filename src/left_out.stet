@@ -1,8 +1,28 @@
 // The rules about which hosts a fix may leave out, and their check. Without them, a fix that did
-// nothing would follow all the others. `before` has each host's entries as it reported them.
+// nothing would follow all the others. `before` has each host's entries as it reported them,
+// less those that the fix retires.
 import ./fleet { Fleet }
-import ./safety { mounts_home, none_overlap }
+import ./safety { mounts_home, none_overlap, none_retired }
 import ./subid_file { Entry }
+
+// A retired user's line links hosts only if it stays, which it does in a file that's left out.
+pub fn less_retired(
+  take reported: List<List<Entry>>,
+  left_out: Set<Int>,
+  retired: Set<Text>,
+) -> List<List<Entry>> {
+  claim result.size == (old reported).size
+  claim every host, lines in old reported {
+    result[host]
+      == if left_out.has(host) { lines } else { lines.filter(it => not retired.has(it.user)) }
+  }
+
+  for host, edit lines in reported {
+    if not left_out.has(host) { lines.retain(it => not retired.has(it.user)) }
+  }
+
+  reported
+}
 
 // The volume holds the home of a user who has a range on a host that mounts it.
 spec fn links_hosts(fleet: Fleet, before: [List<Entry>], volume: Text) -> Bool {
@@ -39,17 +59,19 @@ pub proof fn keeps_sharers_together(fleet: Fleet, before: [List<Entry>], group: 
   }
 }
 
-// Two of the host's ranges overlap, or it lacks one that another host gives a user whose home they
-// both mount.
-spec fn has_conflict(fleet: Fleet, before: [List<Entry>], host: Int) -> Bool {
+// Two of the host's ranges overlap, one is a retired user's, or it lacks one that another host
+// gives a user whose home they both mount.
+spec fn has_conflict(fleet: Fleet, before: [List<Entry>], retired: Set<Text>, host: Int) -> Bool {
   0 <= host < before.size
-    and (not none_overlap(before[host]) or any other in 0..before.size {
-      any entry in before[other] {
-        mounts_home(fleet, other, entry.user)
-          and mounts_home(fleet, host, entry.user)
-          and not before[host].has(entry)
-      }
-    })
+    and (not none_overlap(before[host])
+      or not none_retired(before[host], retired)
+      or any other in 0..before.size {
+        any entry in before[other] {
+          mounts_home(fleet, other, entry.user)
+            and mounts_home(fleet, host, entry.user)
+            and not before[host].has(entry)
+        }
+      })
 }
 
 // The hosts where a user is blocked are left out, along with those that homes link to them. And a
@@ -59,13 +81,14 @@ pub spec fn leaves_out_fairly(
   before: [List<Entry>],
   left_out: Set<Int>,
   blocked: Set<Int>,
+  retired: Set<Text>,
 ) -> Bool {
   (every host in blocked { left_out.has(host) })
     and stands_apart(fleet, before, left_out)
     and every group: Set<Int> {
       if stands_apart(fleet, before, group) and (any host in group { left_out.has(host) }) {
         (any host in group { blocked.has(host) })
-          and any host in group { has_conflict(fleet, before, host) }
+          and any host in group { has_conflict(fleet, before, retired, host) }
       }
     }
 }
@@ -75,18 +98,20 @@ pub fn is_justified(
   before: [List<Entry>],
   left_out: Set<Int>,
   blocked: Set<Int>,
+  retired: Set<Text> = Set(),
 ) -> Bool {
   require before.size == fleet.hosts.size
-  claim if result { leaves_out_fairly(fleet, before, left_out, blocked) }
+  claim if result { leaves_out_fairly(fleet, before, left_out, blocked, retired) }
 
   if left_out.is_empty() { return blocked.is_empty() }
 
   granted = safety.granted_by_volume(fleet, before)
   var in_conflict = Set<Int>()
   for index, host in fleet.hosts {
-    invariant every it in in_conflict { has_conflict(fleet, before, it) }
+    invariant every it in in_conflict { has_conflict(fleet, before, retired, it) }
 
     if not safety.has_no_overlap(before[index])
+        or before[index].any(entry => retired.has(entry.user))
         or not safety.grants_all(host, before[index], granted) {
       in_conflict.add(index)
     }
