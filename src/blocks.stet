@@ -32,24 +32,31 @@ data Piece { host: Size, range: Range }
 fn Piece.ids_in_use(self, hosts: [Host]) -> [Id] { @range.select(hosts[@host].in_use) }
 
 pub fn needed_by(account: Account, hosts: [Host]) -> List<Block> {
-  by_host = account.holdings.chunks_by(holding => holding.host).map(run => {
-    ranges.merged(run.map(holding => holding.range))
-      .map(range => Piece { host: run[0].host, range })
-  })
+  by_host = pieces_by_host(account)
 
   // A user who has just one range on each host gets just one, wherever they're running.
   var slots = match_up(by_host)
   if by_host.any(own => own.size > 1) { slots = regroup_by_use(slots, hosts) }
   shared_hosts = Frozen.of(account.hosts)
-  slots.map(pieces => {
-    held = most_common_first(pieces)
-    Block {
-      user: account.user,
-      hosts: shared_hosts,
-      held,
-      pin: pin_of(pieces, held[0].range, hosts),
-    }
+  slots.map(pieces => block_of(account.user, shared_hosts, pieces, hosts))
+}
+
+// All of a retired user's ranges as one block. It's never placed, but it can be refused.
+pub fn given_up_by(account: Account, hosts: [Host]) -> Block {
+  pieces = pieces_by_host(account).flat_map(own => own)
+  block_of(account.user, Frozen.of(account.hosts), pieces, hosts)
+}
+
+fn pieces_by_host(account: Account) -> List<List<Piece>> {
+  account.holdings.chunks_by(holding => holding.host).map(run => {
+    ranges.merged(run.map(holding => holding.range))
+      .map(range => Piece { host: run[0].host, range })
   })
+}
+
+fn block_of(user: Str, on: Frozen<List<Size>>, pieces: [Piece], hosts: [Host]) -> Block {
+  held = most_common_first(pieces)
+  Block { user, hosts: on, held, pin: pin_of(pieces, held[0].range, hosts) }
 }
 
 // Decides which ranges on different hosts are versions of one block. A range joins the one that it

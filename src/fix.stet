@@ -2,14 +2,14 @@
 // proved checks in safety.stet, spared.stet and left_out.stet.
 import ./blocks { Block }
 import ./doubt { Doubt, is_in_doubt }
-import ./fleet { Fleet, Host, link_hosts }
+import ./fleet { Account, Fleet, Host, link_hosts }
 import ./idle
-import ./left_out { leaves_out_fairly }
+import ./left_out { leaves_out_fairly, less_retired }
 import ./patch { Patch }
 import ./pinned { Obstacle, Outcome, Stuck }
 import ./ranges { Id }
 import ./reserved { Reserved }
-import ./safety { homes_agree, mounts_home, none_overlap, none_shrinks, protects_use }
+import ./safety { homes_agree, mounts_home, none_overlap, none_retired, none_shrinks, protects_use }
 import ./spared { spares_reserved }
 import ./subid_file { Entry, entries, other_lines }
 
@@ -48,13 +48,15 @@ fn Fix.blocked(self) -> Set<Int> {
   hosts
 }
 
-pub fn propose(fleet: Fleet, first_free: Id) -> Fix {
+// The fix takes out the ranges of the users in `retired`.
+pub fn propose(fleet: Fleet, first_free: Id, retired: Set<Text> = Set()) -> Fix {
   claim result.patches.size == fleet.hosts.size
   claim every index, host in fleet.hosts {
     if result.patches[index] is some(Patch { text, .. }) {
       none_overlap(entries(text))
-        and protects_use(entries(host.file), entries(text), host.in_use, Set())
+        and protects_use(entries(host.file), entries(text), host.in_use, retired)
         and none_shrinks(entries(host.file), entries(text), host.in_use)
+        and none_retired(entries(text), retired)
         and other_lines(text) == other_lines(host.file)
     }
   }
@@ -72,10 +74,10 @@ pub fn propose(fleet: Fleet, first_free: Id) -> Fix {
 
   claim leaves_out_fairly(
     fleet,
-    fleet.hosts.map(host => entries(host.file)),
+    less_retired(fleet.hosts.map(host => entries(host.file)), result.left_out(), retired),
     result.left_out(),
     result.blocked(),
-    Set(),
+    retired,
   )
 
   // A fix can't take in just one of two hosts that share a user, whichever has the range.
@@ -90,12 +92,12 @@ pub fn propose(fleet: Fleet, first_free: Id) -> Fix {
     }
   }
 
-  fix = plan(fleet, first_free)
+  fix = plan(fleet, first_free, retired)
   before = fleet.hosts.map(host => entries(host.file))
   after = fix.patches.map(it => entries_in(it))
   for index, host in fleet.hosts {
     if fix.patches[index] is some(it)
-        and not safety.is_safe_on_host(host, it.text, before[index], after[index]) {
+        and not safety.is_safe_on_host(host, it.text, before[index], after[index], retired) {
       panic("the plan breaks a rule on a host")
     }
   }
@@ -108,11 +110,12 @@ pub fn propose(fleet: Fleet, first_free: Id) -> Fix {
     panic("the plan hands out a reserved id")
   }
 
-  if not left_out.is_justified(fleet, before, fix.left_out(), fix.blocked()) {
+  linking = less_retired(before, fix.left_out(), retired)
+  if not left_out.is_justified(fleet, linking, fix.left_out(), fix.blocked(), retired) {
     panic("the plan leaves out the wrong hosts")
   }
 
-  proof left_out.keeps_sharers_together(fleet, before, fix.left_out())
+  proof left_out.keeps_sharers_together(fleet, linking, fix.left_out())
   fix
 }
 
@@ -130,13 +133,17 @@ spec fn heeds_doubt(proposed: Patch?, host: Host) -> Bool {
   if proposed is some(it) and is_in_doubt(host) { it.text == host.file } else { true }
 }
 
-fn plan(fleet: Fleet, first_free: Id) -> Fix {
+fn plan(fleet: Fleet, first_free: Id, retired: Set<Text>) -> Fix {
   claim result.patches.size == fleet.hosts.size
   claim every index, host in fleet.hosts { tells_of_change(result.patches[index], host.file) }
   claim every index, host in fleet.hosts { heeds_doubt(result.patches[index], host) }
 
-  accounts = fleet.accounts()
+  var accounts = fleet.accounts()
   barred = reserved.find(fleet.hosts, accounts, first_free)
+
+  // Everyone else is placed as if the retired users' lines were gone.
+  leaving = accounts.filter(account => retired.has(account.user))
+  accounts.retain(account => not retired.has(account.user))
   labels = link_hosts(fleet.hosts.size, accounts)
   var linked = Map<Size, List<Block>>()
   for account in take accounts {
@@ -163,6 +170,18 @@ fn plan(fleet: Fleet, first_free: Id) -> Fix {
     }
   }
 
+  // A retired user's lines go because they aren't wanted, unless a container is running in one.
+  for account in leaving {
+    block = blocks.given_up_by(account, fleet.hosts)
+    if block.pin is some(pin) {
+      refusals.push(Refusal { block, obstacle: :still_owned(pin.core.start) })
+      for host in block.hosts { refused_labels.add(labels[host]) }
+    }
+
+    // A file in doubt may yet refuse it.
+    linked.get_or_insert(labels[account.hosts[0]], []).push(block)
+  }
+
   var patches = List<Patch?>()
   for index, own in take wanted {
     label = labels[index]
@@ -181,20 +200,42 @@ fn plan(fleet: Fleet, first_free: Id) -> Fix {
   }
 
   // A full file also leaves out the linked hosts that came before it.
+  spread(edit refused_labels, labels, leaving)
   for index, edit proposed in patches {
     if refused_labels.has(labels[index]) { proposed = none }
   }
 
   // This comes last, since any other refusal of the same hosts is enough.
-  held_back = hold_back(edit patches, fleet.hosts, labels)
+  held_back = hold_back(edit patches, fleet.hosts, labels, leaving)
   Fix { patches, refusals: refusals + refusals_for(held_back, linked) }
+}
+
+// If a host that's left out has a retired user's line, each host that mounts their home is left out
+// too. Otherwise those hosts would disagree, and the next fix would give the range back.
+fn spread(edit refused_labels: Set<Size>, labels: [Size], leaving: [Account]) {
+  loop {
+    size_before = refused_labels.size
+    for account in leaving {
+      if account.hosts.size > 1
+          and account.holdings.any(it => refused_labels.has(labels[it.host])) {
+        for host in account.hosts { refused_labels.add(labels[host]) }
+      }
+    }
+
+    if refused_labels.size == size_before { return }
+  }
 }
 
 // A file in doubt, and a user whose lines in it would have changed.
 data HeldBack { user: Text, doubt: Doubt }
 
 // Drops each patch that changes a file in doubt, and those of the hosts that are linked to it.
-fn hold_back(edit patches: List<Patch?>, hosts: [Host], labels: [Size]) -> Map<Size, HeldBack> {
+fn hold_back(
+  edit patches: List<Patch?>,
+  hosts: [Host],
+  labels: [Size],
+  leaving: [Account],
+) -> Map<Size, HeldBack> {
   proved require patches.size == hosts.size
   proved require every index, host in hosts { tells_of_change(patches[index], host.file) }
   claim patches.size == hosts.size
@@ -209,7 +250,8 @@ fn hold_back(edit patches: List<Patch?>, hosts: [Host], labels: [Size]) -> Map<S
     }
   }
 
-  held_labels = Set.of(held_back.map((index, _) => labels[index]))
+  var held_labels = Set.of(held_back.map((index, _) => labels[index]))
+  spread(edit held_labels, labels, leaving)
   for index, edit proposed in patches {
     if held_labels.has(labels[index]) { proposed = none }
   }

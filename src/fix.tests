@@ -7,8 +7,8 @@ import ./samples {
   crowded_fleet, fleet_of, host, ids_of, linked_with, packed_fleet, peers, ragged_fleet, users,
 }
 
-fn files_after(take hosts: List<Host>) -> List<Text> {
-  propose(fleet_of(hosts), 10).patches.map(it => it?.text else "left out")
+fn files_after(take hosts: List<Host>, retired: [Text] = []) -> List<Text> {
+  propose(fleet_of(hosts), 10, Set.of(retired)).patches.map(it => it?.text else "left out")
 }
 
 test "a rebuilt host gets its shared users back" {
@@ -397,4 +397,47 @@ test "a malformed line holds back just the fixes that would change a file in dou
         and (otherwise.patches[index]?.changes else []).any(it => it.user == refusal.block.user)
     })
   }
+}
+
+test "a retired user's lines go, and their malformed ones stay" {
+  file = "bo:10:10 bo:oops di:15:10 bo:40:5"
+  expect files_after([host("a", file), host("b", ""), host("c", "bo:1:1", volumes: [])], ["bo"])
+    == ["bo:oops\ndi:15:10\n", "", ""]
+}
+
+test "a retired user's container leaves out the hosts that mount their home, and no others" {
+  hosts: List<Host> = [
+    host("a", "bo:10:10 bo:40:5", [12, 41]),
+    host("b", each("", "bo:10:10")),
+    host("c", "bo:10:10", volumes: []),
+  ]
+
+  expect files_after(hosts, ["bo"]) == ["left out", "left out", ""]
+  expect propose(fleet_of(hosts), 10, Set.of([Text("bo")])).refusals.map(it => it.obstacle)
+    == [:still_owned(12)]
+}
+
+test "a retired user's line that has to stay leaves out the others that mount their home" {
+  (stuck, in_doubt) = ("di:10:10 ed:10:10", "di:20:10 ed:20:10 oops")
+  (own, other) = (each(stuck, in_doubt), host("b", "bo:50:10"))
+  expect files_after([host("a", "{own} bo:50:10", [12]), other], ["bo"]) == ["left out", "left out"]
+  expect files_after([host("a", own, [12]), other], ["bo"]) == ["left out", ""]
+}
+
+test "one retired user's line that stays can keep another's" {
+  expect files_after(
+    [
+      host("far", "cy:30:10", volumes: ["lab"]),
+      host("near", "cy:30:10", volumes: ["nfs", "lab"]),
+      host("stuck", "bo:50:10 di:10:10 ed:10:10", [12]),
+    ],
+    ["bo", "cy"],
+  ) == ["left out", "left out", "left out"]
+}
+
+test "a range that moves keeps clear of no host that only a retired user links it to" {
+  expect files_after(
+    [host("a", "di:10:10 ed:10:10 bo:20:10"), host("b", "bo:20:10 di:90:10")],
+    ["bo"],
+  ) == ["di:10:10\ned:20:10\n", "di:90:10\n"]
 }

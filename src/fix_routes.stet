@@ -233,6 +233,8 @@ fn reason_for(refusal: Refusal, hosts: [Host]) -> Text {
       why = "line {line} is malformed and a container owns id {id} outside every range"
       return "needs a change on {hosts[host].name}, where {why}, so mend the file by hand"
     }
+    :still_owned(id) =>
+      return "can't be retired while a running container owns id {id} in their range"
   }
 
   "{need}, but {hindrance}"

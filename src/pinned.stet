@@ -11,7 +11,7 @@ import ./reserved { Reserved, Window }
 
 pub data Neighbor { user: Text, host: Size, core: Range }
 
-// Why a user can't be given a block.
+// Why a user can't be given a block, or can't be retired.
 pub type Obstacle =
   | crowded_by(Neighbor)
   | reserved_id(Int)
@@ -19,6 +19,7 @@ pub type Obstacle =
   | file_full(host: Size)
   | too_many_lines(own: Int)
   | in_doubt(host: Size, doubt: Doubt)
+  | still_owned(id: Int)
 
 // In these two, `block` is a position in the list of blocks.
 pub data Placed { block: Size, range: Range }
