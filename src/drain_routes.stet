@@ -11,7 +11,6 @@ import ./ranges { Id }
 import ./reports { FileKind }
 import ./state { database, State }
 import ./stopping { Containers, once_stopped }
-import ./subid_file { entries }
 
 pub fn add_routes(edit router: http.Router<Text>) {
   claim before http.Router.adds(_, route, _) { not route.writes }
@@ -94,7 +93,7 @@ fn response_for(state: State, kept: [Kept], first_free_id: Id) -> DrainResponse 
 
 // An entry with a typo would protect nothing.
 fn refuse_typos(state: State, kept: [Kept]) {
-  users = users_with_ranges(state)
+  users = state.users_with_ranges()
   for index, it in kept {
     if it.host is none and it.user is none {
       fail wrong_entry(index, "needs a host, a user or both")
@@ -112,17 +111,6 @@ fn refuse_typos(state: State, kept: [Kept]) {
 
 fn wrong_entry(index: Size, take why: error.Sentence) -> error.Error {
   error.with_field(error.bad_request(why), "keep[{index}]")
-}
-
-fn users_with_ranges(state: State) -> Set<Text> {
-  var users = Set<Text>()
-  for row in state.reports.all() {
-    for file in FileKind.all {
-      for entry in entries(row.value().report.file(file)) { users.add(entry.user) }
-    }
-  }
-
-  users
 }
 
 fn containers_kept(kept: [Kept]) -> Containers {

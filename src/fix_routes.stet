@@ -1,6 +1,7 @@
 // The route that proposes a fix. It saves nothing: a host's files change here only when its agent
 // reports them.
 import codec
+import error
 import json { Json }
 import settings
 import sha256
@@ -13,13 +14,19 @@ import ./fleet { Fleet, Host }
 import ./patch { Change, Patch }
 import ./ranges { Id, Range }
 import ./reports { FileKind, max_lines }
-import ./safety { mounts_home, none_overlap, none_shrinks, protects_use }
+import ./safety { mounts_home, none_overlap, none_retired, none_shrinks, protects_use }
 import ./state { database, State }
 import ./subid_file { entries, other_lines }
 
 pub data Policy { first_free_id: Id }
 
-pub fn add_routes(edit router: http.Router<Text>) { router.read("GET /fix", show) }
+pub fn add_routes(edit router: http.Router<Text>) {
+  claim before http.Router.adds(_, route, _) { not route.writes }
+
+  router.read("GET /fix", show)
+}
+
+data FixRequest is http.Query { retire: List<Text> = [] }
 
 // `replaces_sha256` lets whoever pushes the file check that it hasn't been edited since the report.
 pub data NewFile is Json {
@@ -42,9 +49,23 @@ pub data FixResponse is Json {
   unreported: List<Text>,
 }
 
-fn show(_: SignedIn<Text>, request: Request) -> FixResponse {
+fn show(_: SignedIn<Text>, request: Request, query: FixRequest) -> FixResponse {
   first_free_id = settings.Given<Policy>.get().first_free_id
-  database.read(request, state => response_for(state, first_free_id))
+  database.read(request, state => {
+    refuse_typos(state, query.retire)
+    response_for(state, first_free_id, Set.of(query.retire))
+  })
+}
+
+// A name with a typo would retire nobody, and its fix would look like a job done.
+fn refuse_typos(state: State, names: [Text]) {
+  if names.is_empty() { return }  // This saves parsing every file.
+
+  users = state.users_with_ranges()
+  if names.find_where(name => not users.has(name)) is some(index) {
+    why = error.bad_request("names a user who has no range in any report")
+    fail error.with_field(why, "retire[{index}]")
+  }
 }
 
 spec fn FixResponse.leaves_out(self, host: Host, file: FileKind) -> Bool {
@@ -83,22 +104,28 @@ spec fn FixResponse.carries(self, fleet: Fleet, file: FileKind, proposed: Fix) -
     }
 }
 
-fn response_for(state: State, first_free_id: Id) -> FixResponse {
+fn response_for(state: State, first_free_id: Id, retired: Set<Text>) -> FixResponse {
   claim every file: FileKind {
-    result.carries(state.fleet(file), file, fix.propose(state.fleet(file), first_free_id))
+    result.carries(state.fleet(file), file, fix.propose(state.fleet(file), first_free_id, retired))
   }
 
-  response_from(state, state.fleet(:subuid), state.fleet(:subgid), first_free_id)
+  response_from(state, state.fleet(:subuid), state.fleet(:subgid), first_free_id, retired)
 }
 
 // `uids` and `gids` are the stored fleet's two kinds of file. A drain takes ids out of them first.
-pub fn response_from(state: State, uids: Fleet, gids: Fleet, first_free_id: Id) -> FixResponse {
+pub fn response_from(
+  state: State,
+  uids: Fleet,
+  gids: Fleet,
+  first_free_id: Id,
+  retired: Set<Text> = Set(),
+) -> FixResponse {
   proved require uids.has_distinct_names(), gids.has_distinct_names()
-  claim result.carries(uids, :subuid, fix.propose(uids, first_free_id))
-  claim result.carries(gids, :subgid, fix.propose(gids, first_free_id))
+  claim result.carries(uids, :subuid, fix.propose(uids, first_free_id, retired))
+  claim result.carries(gids, :subgid, fix.propose(gids, first_free_id, retired))
 
-  subuid = part_for(state, uids, :subuid, first_free_id)
-  subgid = part_for(state, gids, :subgid, first_free_id)
+  subuid = part_for(state, uids, :subuid, first_free_id, retired)
+  subgid = part_for(state, gids, :subgid, first_free_id, retired)
   FixResponse {
     files: subuid.files + subgid.files,
     blocked: subuid.blocked + subgid.blocked,
@@ -113,6 +140,7 @@ pub fn is_safe_once_pushed(
   state: State,
   file: FileKind,
   first_free_id: Id,
+  retired: Set<Text>,
   i: Size,
   j: Size,
 ) -> ProofOnly<Bool> {
@@ -121,8 +149,8 @@ pub fn is_safe_once_pushed(
   fleet = state.fleet(file)
   if max(i, j) >= fleet.hosts.size { return proof_only(true) }
   (host, other) = (fleet.hosts[i], fleet.hosts[j])
-  response = response_for(state, first_free_id)
-  proposed = fix.propose(fleet, first_free_id)
+  response = response_for(state, first_free_id, retired)
+  proposed = fix.propose(fleet, first_free_id, retired)
   prove response.carries(fleet, file, proposed)
   proof pushes_the_proposal(response, host, file, proposed.patches[i])
   proof pushes_the_proposal(response, other, file, proposed.patches[j])
@@ -135,8 +163,9 @@ pub fn is_safe_once_pushed(
     text == host.file
   } else {
     none_overlap(after)
-      and protects_use(before, after, host.in_use, Set())
+      and protects_use(before, after, host.in_use, retired)
       and none_shrinks(before, after, host.in_use)
+      and none_retired(after, retired)
       and keeps_other_lines
   }
 
@@ -165,12 +194,18 @@ spec fn FixResponse.is_only_about(self, file: FileKind) -> Bool {
   (every it in @files { it.file == file }) and every it in @left_out { it.file == file }
 }
 
-fn part_for(state: State, fleet: Fleet, file: FileKind, first_free_id: Id) -> FixResponse {
+fn part_for(
+  state: State,
+  fleet: Fleet,
+  file: FileKind,
+  first_free_id: Id,
+  retired: Set<Text>,
+) -> FixResponse {
   proved require fleet.has_distinct_names()
-  claim result.carries(fleet, file, fix.propose(fleet, first_free_id))
+  claim result.carries(fleet, file, fix.propose(fleet, first_free_id, retired))
   claim result.is_only_about(file)
 
-  proposed = fix.propose(fleet, first_free_id)
+  proposed = fix.propose(fleet, first_free_id, retired)
   var response = FixResponse { files: [], blocked: [], left_out: [], unreported: [] }
   for index, host in fleet.hosts {
     invariant every i in 0..index { response.delivers(fleet.hosts[i], file, proposed.patches[i]) }

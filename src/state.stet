@@ -4,6 +4,7 @@ import server/store
 import ./fleet { Fleet, Host }
 import ./ranges { Id }
 import ./reports { FileKind, Report, VolumeName }
+import ./subid_file { entries }
 
 const host_letters = ascii_set_where(c => c is 'a'..='z' | '0'..='9' | '.' | '-' | '_')
 
@@ -76,6 +77,17 @@ pub fn State.fleet(self, kind: FileKind) -> Fleet {
   var homes = Map<Text, Text>()
   for row in @homes.all() { homes[row.key()] = row.value().volume }
   Fleet { hosts, homes }
+}
+
+pub fn State.users_with_ranges(self) -> Set<Text> {
+  var users = Set<Text>()
+  for row in @reports.all() {
+    for file in FileKind.all {
+      for entry in entries(row.value().report.file(file)) { users.add(entry.user) }
+    }
+  }
+
+  users
 }
 
 pub const database = saved_state.Database<State>.new()
