@@ -1053,6 +1053,70 @@ test "a fix says which retire has a typo, and only an administrator may ask" wit
   })
 }
 
+test "a retired user is blocked until their container stops, in just that kind of file"
+    with scenarios {
+  with_twin_hosts((boss, agent) => {
+    busy = Report { ..both_files, uids: [170_000, 165_541] }
+    expect agent.put("/report", json.encode(busy)).status() == 200
+    fix = boss.get("/fix?retire=bo&retire=cy")
+    expect fix.json_at("blocked")
+      == `[{"user":"bo","file":"subuid","running_on":["a"],"reason":"can't be retired while a running container owns id 165541 in their range"}]`
+    expect fix.json_at("left_out") == subuid_on(["a", "b"])
+    expect files_in(fix) == on_twin_hosts(ann_line)[2..]
+
+    expect agent.put("/report", json.encode(both_files)).status() == 200
+    expect files_in(boss.get("/fix?retire=bo&retire=cy")) == on_twin_hosts(ann_line)
+  })
+}
+
+test "an owned id that may be a retired user's blocks them, and nobody else" with scenarios {
+  with_three_homes(boss => {
+    report(enroll(boss, "x"), "{ann_line}bo:150000:65536\n", [], [150_999])
+    fix = boss.get("/fix?retire=bo")
+    expect fix.int_at("blocked.size") == 1 and fix.text_at("blocked.0.user") == "bo"
+    expect fix.json_at("left_out") == subuid_on(["x"]) and files_in(fix) == []
+  })
+}
+
+test "a retired user's line isn't taken out of a file in doubt" with scenarios {
+  with_three_homes(boss => {
+    report(enroll(boss, "a"), bo_line, ["v"])
+    report(enroll(boss, "b"), "{bo_line}oops\n", ["v"], [900_000])
+    fix = boss.get("/fix?retire=bo")
+    expect fix.json_at("blocked") == "[{held_back("bo", "b", 2, 900_000)}]"
+    expect fix.json_at("left_out") == subuid_on(["a", "b"]) and files_in(fix) == []
+  })
+}
+
+test "a name is retired as it's spelled, even if its only range is in subgid" with scenarios {
+  with_server(() => {
+    boss = log_in("boss")
+    subgid = "a+b&c/é:100000:10\nbo:200000:10\nbo:oops\nBo:300000:10"
+    sent = Report { subuid: "", subgid, volumes: [], uids: [], gids: [] }
+    expect enroll(boss, "x").put("/report", json.encode(sent)).status() == 200
+    fix = boss.get("/fix?retire=a%2Bb%26c%2F%C3%A9&retire=bo")
+    expect files_in(fix) == ["x subgid bo:oops\nBo:300000:10"]
+    expect fix.text_at("files.0.malformed.0.text") == "bo:oops"
+  })
+}
+
+test "a retirement is of one moment, and touches no other caller's fix" with scenarios {
+  with_twin_hosts((boss, agent) => {
+    (before, plain) = (boss.get("/fix?retire=bo"), boss.get("/fix"))
+    (during, other, _) = simulate(
+      only: [],
+      () => tasks.all(
+        () => boss.get("/fix?retire=bo"),
+        () => boss.get("/fix"),
+        () => agent.put("/report", json.encode(Report { ..both_files, gids: [165_541] })),
+      ),
+    )
+    after = boss.get("/fix?retire=bo")
+    expect after.int_at("blocked.size") == 1 and other.body == plain.body
+    expect during.body == before.body or during.body == after.body
+  })
+}
+
 // Plays an agent as a bare client on the simulated network, and returns the raw response.
 fn send_raw(key: Str, body: Str, announced_size: Int) -> Text {
   head = "PUT /report HTTP/1.1\r\nHost: 127.0.0.1\r\nAuthorization: Bearer {key}\r\n"
