@@ -4,7 +4,8 @@ import ./conflicts
 import ./patch { Change }
 import ./ranges { Range }
 import ./samples {
-  crowded_fleet, fleet_of, host, ids_of, linked_with, packed_fleet, peers, ragged_fleet, users,
+  any_fleet, crowded_fleet, fleet_of, host, ids_of, linked_with, packed_fleet, peers, ragged_fleet,
+  users,
 }
 
 fn files_after(take hosts: List<Host>, retired: [Text] = []) -> List<Text> {
@@ -440,4 +441,95 @@ test "a range that moves keeps clear of no host that only a retired user links i
     [host("a", "di:10:10 ed:10:10 bo:20:10"), host("b", "bo:20:10 di:90:10")],
     ["bo"],
   ) == ["di:10:10\ned:20:10\n", "di:90:10\n"]
+}
+
+// The fleet once these users' lines have been deleted by hand.
+fn without_lines(take fleet: Fleet, retired: [Text]) -> Fleet {
+  for edit on in fleet.hosts {
+    on.file = on.file.split('\n')
+      .filter(line => is_garbled(line) or not retired.any(user => line.starts_with("{user}:")))
+      .join("\n")
+  }
+
+  fleet
+}
+
+fn is_running(on: Host, user: Str) -> Bool { on.in_use.any(id => ids_of(on.file, user).has(id)) }
+
+// The hosts that retiring has to leave out. `otherwise` is the fix with the lines already gone, and
+// no file in doubt.
+fn left_out_by(fleet: Fleet, retired: [Text], otherwise: Fix) -> Set<Int> {
+  var found = Set<Int>()
+  for index, on in fleet.hosts {
+    would_change = otherwise.patches[index]?.changes != []
+      or retired.any(user => not ids_of(on.file, user).is_empty())
+    if otherwise.patches[index] is none
+        or retired.any(user => is_running(on, user))
+        or (would_change and doubt_about(on) is not none) {
+      found.add(index)
+    }
+  }
+
+  gone = without_lines(fleet, retired)
+  for _ in fleet.hosts {
+    for index in found.keys() {
+      found.add_all(linked_with(gone, index))
+      on = fleet.hosts[index]
+      sharers = retired
+        .filter(user => not ids_of(on.file, user).is_empty())
+        .flat_map(user => peers(fleet, on, user))
+      for at, other in fleet.hosts {
+        if sharers.any(it => it.name == other.name) { found.add(at) }
+      }
+    }
+  }
+
+  found
+}
+
+test "retiring gives the fix that there'd be with the lines gone, unless a rule holds it back" (
+  seed: u64,
+) {
+  var rng = random.new(seed)
+  for _ in 0..5 {
+    (fleet, retired) = (any_fleet(edit rng), users.filter(_ => rng.below(3) == 0))
+    fix = propose(fleet, 10, Set.of(retired))
+    otherwise = propose(without_doubt(without_lines(fleet, retired)), 10)
+    expect fix.left_out() == left_out_by(fleet, retired, otherwise)
+
+    for index, on in fleet.hosts {
+      for user in retired.filter(user => is_running(on, user)) {
+        expect fix.refusals.count(it => {
+          it.block.user == user and (it.block.pin?.running_on else []).any(at => at == index)
+        }) == 1
+      }
+
+      Patch { text, changes } = fix.patches[index] else continue
+      expect entries(text) == entries_in(otherwise.patches[index])
+      expect lines_of(text) == lines_after(on.file, changes)
+    }
+  }
+}
+
+test "once it's pushed, no container has lost an id, and no later fix gives a retired range back" (
+  seed: u64,
+) {
+  var rng = random.new(seed)
+  (before, retired) = (any_fleet(edit rng), users.filter(_ => rng.below(2) == 0))
+  fix = propose(before, 10, Set.of(retired))
+  var after = copy before
+  for index, edit on in after.hosts {
+    if fix.patches[index] is some(it) { on.file = it.text }
+  }
+
+  later = propose(after, 10)
+  for index, on in before.hosts {
+    for user in users {
+      (had, has) = (ids_of(on.file, user), ids_of(after.hosts[index].file, user))
+      expect on.in_use.all(id => has.has(id) or not had.has(id))
+      if retired.has(user) and fix.patches[index] is not none {
+        expect has.is_empty() and not entries_in(later.patches[index]).any(it => it.user == user)
+      }
+    }
+  }
 }
