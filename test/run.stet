@@ -69,8 +69,10 @@ fn report(agent: web.Client, file: Str, volume: Str, ids: [Int]) {
 
 const large_reply = web.Request { max_body: 256 << 20 }
 
-fn ask_for_fix(admin: web.Client) -> Fix {
-  json.decode<Fix>(admin.request("/fix", large_reply).body)
+fn ask_for_fix(admin: web.Client, retired: [Text] = []) -> Fix {
+  var path: Url = "/fix"
+  for user in retired { path = path.add_query_param("retire", user) }
+  json.decode<Fix>(admin.request(path, large_reply).body)
 }
 
 fn ask_for_drain(admin: web.Client, keep: List<Kept>) -> Drain {
@@ -136,6 +138,36 @@ fn drain_the_longest_file(admin: web.Client, large: web.Client) {
   if plan.stop.filter(it => it.host == "large")
       != [Stop { host: "large", user: "di", file: "subuid", id: last }] {
     panic("the wrong range is in the way")
+  }
+}
+
+// Every user of the 1,000 hosts leaves at once, though two still have containers on one of them.
+fn retire_everyone(admin: web.Client) {
+  everyone = List.filled_by(user_count, user => "u{user}")
+  held = ask_for_fix(admin, everyone)
+  if not held.files.is_empty() or held.blocked.size != 4 or held.left_out.size != 2_000 {
+    panic("the running containers don't hold the retirement back")
+  }
+
+  _ = admin.request("/hosts/rebuilt", web.Request { method: "DELETE" })
+  fix = ask_for_fix(admin, everyone)
+  if fix.files.size != 999 * 2 or fix.files.any(file => not file.text.is_empty()) {
+    panic("a retired user's line is left")
+  }
+}
+
+// One user has all but one of a file's lines, and is blocked just once for running in each.
+fn retire_from_the_longest_file(admin: web.Client, large: web.Client) {
+  ids = List.filled_by(max_lines - 1, line => flood_start(line))
+  file = ids.map(id => "di:{id}:10\n").join("") + "ed:100000:5\n"
+  report(large, file, "scratch", ids)
+  if ask_for_fix(admin, ["di"]).blocked.size != ask_for_fix(admin).blocked.size + 2 {
+    panic("the retired user isn't blocked once in each file")
+  }
+
+  report(large, file, "scratch", [])
+  if ask_for_fix(admin, ["di"]).files.map(it => it.text) != ["ed:100000:5\n", "ed:100000:5\n"] {
+    panic("the wrong lines are retired")
   }
 }
 
@@ -216,12 +248,14 @@ fn main() {
   }
 
   drain_the_longest_file(admin, large)
+  retire_from_the_longest_file(admin, large)
 
   for host in List.filled_by(host_count, host => "h{host}") + ["large", "flood", "stuck"] {
     _ = admin.request("/hosts/{host}", web.Request { method: "DELETE" })
   }
 
   drain_a_rebuilt_host(admin, url)
+  retire_everyone(admin)
 
   if exec.stop(server, :term, 10s) is not :exited(0) { panic("the server didn't stop cleanly") }
 }
