@@ -115,8 +115,36 @@ pub fn propose(fleet: Fleet, first_free: Id, retired: Set<Text> = Set()) -> Fix 
     panic("the plan leaves out the wrong hosts")
   }
 
-  proof left_out.keeps_sharers_together(fleet, linking, fix.left_out())
+  proof takes_in_all_sharers(fleet, fix, linking, after)
   fix
+}
+
+// A file that's left out links hosts by all its lines, even a retired user's. Any other file has
+// only ranges that its user's other hosts are given too.
+proof fn takes_in_all_sharers(
+  fleet: Fleet,
+  fix: Fix,
+  linking: [List<Entry>],
+  after: [List<Entry>],
+) {
+  require fix.patches.size == fleet.hosts.size, linking.size == fleet.hosts.size
+  require after == fix.patches.map(it => entries_in(it)), homes_agree(fleet, after)
+  require left_out.stands_apart(fleet, linking, fix.left_out())
+  require every i, host in fleet.hosts {
+    if fix.patches[i] is none { linking[i] == entries(host.file) }
+  }
+
+  claim every i, host in fleet.hosts {
+    every j in 0..fleet.hosts.size {
+      every entry in entries(fix.patches[i]?.text else host.file) {
+        if mounts_home(fleet, i, entry.user) and mounts_home(fleet, j, entry.user) {
+          (fix.patches[i] is none) == (fix.patches[j] is none)
+        }
+      }
+    }
+  }
+
+  left_out.keeps_sharers_together(fleet, linking, fix.left_out())
 }
 
 // A host that's left out counts as having no entries. So the rule about homes also says that a fix
