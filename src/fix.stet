@@ -144,6 +144,7 @@ proof fn takes_in_all_sharers(
     }
   }
 
+  // This settles the files that are left out, and `homes_agree` the others.
   left_out.keeps_sharers_together(fleet, linking, fix.left_out())
 }
 
