@@ -44,7 +44,7 @@ Then look at the conflicts, and ask for a fix. Here it moves Bo, since Ann has a
 | `PUT /report` | Replaces the report of the host whose key is sent, and lists its malformed lines. Every field is required. Up to 8 MiB, and 100,000 lines a file |
 | `GET /conflicts` | Lists conflicts by user and host. Takes `user`, `host`, `offset` and `limit` (1,000, or up to 10,000) |
 | `GET /conflicts.csv` | All of them as a sheet. Takes `user` and `host` |
-| `GET /fix` | Proposes a fix |
+| `GET /fix` | Proposes a fix. Takes `retire`, once for each user who has left |
 | `POST /drain` | Says which containers to stop for a better fix, and saves nothing. Takes `keep`, up to 64 MiB |
 | `GET /hosts`, `GET /hosts/NAME` | When each host last reported, or one host's report |
 | `POST /hosts`, `POST /hosts/NAME/key` | Enrolls a host, or replaces its key. Ten minutes after logging in, these need `password` too |
@@ -59,8 +59,8 @@ among the hosts that mount a user's home. A fix has four lists:
 
 - `files`: each file that changes, with its whole new `text`, its `changes`, and the `malformed`
   lines that are still in it and need mending by hand.
-- `blocked`: each user who can't be given a range, with the `reason`, and the hosts that they're
-  `running_on`. Usually some containers have to stop, or a file in doubt has to be mended.
+- `blocked`: each user who can't be given a range or retired, with the `reason`, and the hosts that
+  they're `running_on`. Usually some containers have to stop, or a file in doubt has to be mended.
 - `left_out`: the files that get no fix until that's dealt with.
 - `unreported`: enrolled hosts that have never reported, and so weren't considered.
 
@@ -83,6 +83,37 @@ on disk under the old ids, and their ownership is yours to change.
 With 1,000 hosts of 1,000 users, a fix took 4 s and 280 MB with a line wrong in each file, and 5 s
 and 650 to 850 MB with every line wrong. A request may use 2 GiB and a minute of CPU time. That's
 enough to list 8 million conflicts, and with many more you have to filter them by host.
+
+## Retiring users
+
+When people leave, name each in a `retire`. The fix takes their ranges out of both files on every
+host, and everyone else gets the ranges that they would if those lines were already gone.
+
+    curl -H "$admin" '127.0.0.1:8080/fix?retire=bo&retire=cy'
+
+    {"files": [{"host": "node1", "file": "subuid", "text": "ann:100000:65536\n", "changes": [
+       {"user": "bo", "line": 2, "from": {"start": 165536, "count": 65536}, "to": null},
+       {"user": "cy", "line": 3, "from": {"start": 231072, "count": 65536}, "to": null}], ...}],
+     "blocked": [], "left_out": [], "unreported": []}
+
+**A later fix may give the freed ids to someone else, so any files on disk under them are yours to
+remove first.** Do that before you push, since this fix too may give them to a range that has to
+move. Each change's `from` says which ids they are.
+
+- A name that has no range in any report gets a 400. Its `field` says which, from `retire[0]` on.
+  Percent-encode a name, as in `a%2Bb` for `a+b`. An address of over 32 KB gets a 414, so retire
+  more than about 2,000 users in several rounds.
+- The job is done only if `left_out` is empty, since those files keep their lines. A retired user is
+  blocked while a container owns an id in their range, or their line is in a file in doubt. Stop the
+  container or mend the file, and ask again once the host has reported. A drain doesn't know whom
+  you're retiring, so go by `running_on`.
+- Their malformed lines stay, and are yours to delete.
+- Nothing is remembered, and their home stays recorded until you delete it. So push every file, and
+  look at `unreported`: if one host that mounts their home still has a line, a later fix without
+  `retire` gives the range back on the others.
+
+With 1,000 hosts of 1,000 users, retiring one took as long as a plain fix. Retiring them all took 2 s
+and 440 to 760 MB, or 4 s and 1.3 GB with each of them blocked on every host.
 
 ## Draining
 
@@ -157,16 +188,19 @@ left out:
 - If one host that mounts a user's home gives them a range, so does every other.
 - For each range in use, its user has one with every id that a running container owns in it, so no
   such id passes to another user. The new range has as many ids as all the ranges in use that it
-  replaces. A user whose ranges are idle keeps at least one.
+  replaces. That goes for a retired user too. Any other user whose ranges are idle keeps at least
+  one.
+- A retired user has no range.
 - An id below `FIRST_FREE_ID` goes only to a user who has it on that host. An id that a container
   owns goes only to a user who has it there, or on a host that shares their home with that one.
 - Malformed lines, comments and blank lines are all still there, in order.
 
 And of the hosts that are left out:
-- They're just those where a user is blocked, and those that shared homes link to them.
-- Each has an overlap, a mismatch or a missing range, or is linked to a host that does. So where
-  there's no such conflict, nobody is blocked. Where there is one, a fix that gave up too soon would
-  pass the checks, and only tests guard against that.
+- They're just those where a user is blocked, and those that shared homes link to them. A retired
+  user's home counts only if a file that's left out has their line.
+- Each has an overlap, a mismatch, a missing range or a retired user's line, or is linked to a host
+  that does. So where there's no such conflict, nobody is blocked. Where there is one, a fix that
+  gave up too soon would pass the checks, and only tests guard against that.
 
 Each new file is also checked to have no more lines than a report may, or else a user is blocked.
 Nothing checks its size in bytes.
@@ -177,6 +211,7 @@ Nothing checks its size in bytes.
   pushed.
 - A file in doubt has the same text once the files are pushed.
 - Each user that the planner blocks is in `blocked`.
+- Its route is a read, which the compiler doesn't let save anything, with or without `retire`.
 
 **Proved** about a drain, up to the record that's written as JSON:
 - `stop` has no host and user that an entry in `keep` covers.
@@ -211,6 +246,10 @@ Nothing checks its size in bytes.
 - That a file in doubt holds back only a fix that would change it, only on the hosts linked to it,
   and with one entry in `blocked`. That's compared, on random fleets, with the fix that they'd get
   if their malformed lines were comments.
+- That when users are retired, everyone else gets the ranges that they would with those lines gone,
+  that no more files are left out than NOTES.md says, and that the next fix gives no range back
+  where one was pushed. These run on random fleets.
+- Which names in `retire` are refused, and that the rest are the users that the fix retires.
 - That one host's flood of ranges doesn't keep hosts that aren't linked to it from their fix.
 - Which range a user gets, and a fix's `reason`, `running_on`, `reported_at`, `replaces_sha256` and
   `unreported`.
