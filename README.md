@@ -112,8 +112,8 @@ move. Each change's `from` says which ids they are.
   look at `unreported`: if one host that mounts their home still has a line, a later fix without
   `retire` gives the range back on the others.
 
-With 1,000 hosts of 1,000 users, retiring one took as long as a plain fix. Retiring them all took 2 s
-and 440 to 760 MB, or 4 s and 1.3 GB with each of them blocked on every host.
+With 1,000 hosts of 1,000 users, retiring one took as long as a plain fix. Retiring them all took
+2 s and 440 to 760 MB, or 4 s and 1.3 GB with each of them blocked on every host.
 
 ## Draining
 

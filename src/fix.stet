@@ -170,7 +170,8 @@ fn plan(fleet: Fleet, first_free: Id, retired: Set<Text>) -> Fix {
   var accounts = fleet.accounts()
   barred = reserved.find(fleet.hosts, accounts, first_free)
 
-  // Everyone else is placed as if the retired users' lines were gone.
+  // Everyone else is placed as if the retired users' lines were gone. That comes after `barred`, so
+  // that a retired user's container blocks just them, and isn't also taken for a stray.
   leaving = accounts.filter(account => retired.has(account.user))
   accounts.retain(account => not retired.has(account.user))
   labels = link_hosts(fleet.hosts.size, accounts)
@@ -228,8 +229,9 @@ fn plan(fleet: Fleet, first_free: Id, retired: Set<Text>) -> Fix {
     patches.push(proposed)
   }
 
-  // A full file also leaves out the linked hosts that came before it.
   spread(edit refused_labels, labels, leaving)
+
+  // A full file also leaves out the linked hosts that came before it.
   for index, edit proposed in patches {
     if refused_labels.has(labels[index]) { proposed = none }
   }
