@@ -166,79 +166,84 @@ host, and each of those kept by name, it took 15 s and 1.7 GB.
 
 ## What's proved and what's tested
 
-The proofs cover calls that return. Those about stored data take the store's word for what it holds.
+These limits apply to everything below:
+- The rules are about the hosts as they last reported. They say nothing of a host that has never
+  reported, or of a container that has started since.
+- A range is a well-formed line. A malformed one grants nothing here, even if a host's tools accept
+  it.
+- The proofs cover calls that return, and take the store's word for what it holds. They stop before
+  a reply is paged, or written as JSON or CSV.
 
 **Proved** about files and conflicts:
 - Parsing a file and writing it back gives the same text.
-- A line is read as an entry just when it's exactly that `name:start:count`, and is passed over just
-  when it's blank or a comment. Every other line is malformed. The reason given is only tested.
-- The fleet that's checked has each host that has reported, once, with its volumes, its `uids`
-  beside subuid and its `gids` beside subgid. It has no other host, and just the recorded homes.
-- Each malformed line of a stored report is among the conflicts, with its host, file, number and
-  text, unless the filter names a user or another host. That stops at the list of rows, before it's
-  paged or written as JSON or CSV.
-- The `malformed` list for one file, in a receipt or a fix, has just its malformed lines.
+- A line is read as a range just when it's exactly `name:start:count`, and is passed over just when
+  it's blank or a comment. Every other line is malformed. The reason given is only tested.
+- The fleet that's checked is just the stored reports and recorded homes, with each host's `uids`
+  beside its subuid, and its `gids` beside its subgid.
+- Each malformed line is among the conflicts, with its host, file, number and text, unless you
+  filter by user or by another host.
+- A file's `malformed` list has just its malformed lines. That a report's reply and a fix each make
+  it from the right file is only tested.
 - A file is found to be in doubt just when it is, with its first malformed line and the lowest id
   that's owned outside its ranges.
 
-**Checked on every fix.** The planner isn't proved. It's proved that a fix is returned only after
-checks that guarantee these rules, and if one fails, the request gets a 500. On each host that isn't
-left out:
+**Checked on every fix.** The code that chooses the ranges isn't proved. Its answer is checked
+against these rules, and if it breaks one, the request gets a 500. It's proved that the checks are
+right, and that no fix skips them. In each file that isn't left out:
 - No two ranges overlap.
-- If one host that mounts a user's home gives them a range, so does every other.
-- For each range in use, its user has one with every id that a running container owns in it, so no
-  such id passes to another user. The new range has as many ids as all the ranges in use that it
-  replaces. That goes for a retired user too. Any other user whose ranges are idle keeps at least
-  one.
-- A retired user has no range.
-- An id below `FIRST_FREE_ID` goes only to a user who has it on that host. An id that a container
-  owns goes only to a user who has it there, or on a host that shares their home with that one.
+- A user has the same starts and counts on every host that mounts their home.
+- If a container owns ids in a user's range, the user still has one range with all of those ids,
+  and it's no smaller. If it replaces several in use, it has as many ids as they had between them.
+- A user who had a range keeps at least one, though an idle one may move or shrink. The exception is
+  a retired user, who has none. So a file where a retired user's range is in use is left out.
+- An id below `FIRST_FREE_ID` goes only to a user who has it on that host.
+- An id that a container owns goes only to a user who has it on that host, or on another if both
+  mount their home.
 - Malformed lines, comments and blank lines are all still there, in order.
+- There are no more lines than a report may have. Nothing checks the size in bytes.
 
-And of the hosts that are left out:
-- They're just those where a user is blocked, and those that shared homes link to them. A retired
-  user's home counts only if a file that's left out has their line.
-- Each has an overlap, a mismatch, a missing range or a retired user's line, or is linked to a host
-  that does. So where there's no such conflict, nobody is blocked. Where there is one, a fix that
-  gave up too soon would pass the checks, and only tests guard against that.
+The files that are left out keep their conflicts, and any retired user's ranges. For those, it's
+checked that:
+- They're just on the hosts where someone is blocked, and those that shared homes link to them. A
+  retired user's home links hosts only if a file that's left out has their line.
+- Each has an overlap, a mismatch, a missing range or a retired user's line, or is linked to one
+  that does. So where there's none of those, nobody is blocked. Where there is one, a fix that gave
+  up too soon or blamed the wrong user would pass, and only tests guard against that.
 
-Each new file is also checked to have no more lines than a report may, or else a user is blocked.
-Nothing checks its size in bytes.
+**Proved** about the fix that's sent:
+- Each host is sent the text that passed those checks, or has that text already, or is listed in
+  `left_out` and sent nothing. So once you've pushed every file, the rules above hold outside
+  `left_out`. That's about a file's `text`, and its `changes` are only tested.
+- No fix changes a file in doubt.
+- Each user who's blocked is listed in `blocked`.
+- Asking for a fix saves nothing, with or without `retire`.
 
-**Proved** about the fix that's sent, up to the record that's written as JSON:
-- Each host gets the text that passed those checks, or has exactly that text already, or is listed
-  in `left_out` and sent nothing. So the rules hold of the fleet as it stands once the files are
-  pushed.
-- A file in doubt has the same text once the files are pushed.
-- Each user that the planner blocks is in `blocked`.
-- Its route is a read, which the compiler doesn't let save anything, with or without `retire`.
-
-**Proved** about a drain, up to the record that's written as JSON:
-- `stop` has no host and user that an entry in `keep` covers.
-- `after` has the changes, blocks and left-out files that the code behind `GET /fix` gives for the
-  stored fleet, less the ids in the listed users' ranges on their hosts. No other id is taken out,
-  and nor is one in a kept user's range.
-- Given a host's new file, the users found to be in its way are just those with a range in use that
-  it doesn't leave them. Which hosts are asked about, and with which file, is only tested.
-- Its route is a read, which the compiler doesn't let save anything.
+**Proved** about a drain:
+- `stop` never lists a user on a host where you kept them.
+- `after` is what `GET /fix` would give if the ids in the listed users' ranges on their hosts were
+  freed, and no others. An id that's also in a kept user's range there isn't counted as freed.
+- Given the file that a drain aims at for a host, it lists just the users who have a range in use
+  that the file would shrink or take an owned id from. Choosing the hosts and those files is only
+  tested, so it isn't proved that a drain finds a better fix where there is one.
+- A drain saves nothing.
 
 **Proved** about the routes:
 - Each one but `POST /login` and `GET /healthz` is declared to need a session or a key. Which of
   those it takes is only tested.
 - None removes a host and leaves its report.
-- None adds an administrator with a name and password, or makes a key, without the library's check
-  of the caller's own password. That's told to let off only a session under ten minutes old. That
-  it's given the right caller and field, and refuses as it should, is only tested.
+- None adds an administrator with a name and password, or makes a key, without first calling the
+  library's check of the caller's own password, which may let off only a session under ten minutes
+  old. That the check gets the right caller and password, and refuses as it should, is only tested.
 
 **Checked by the store at every change:** only a host's own key writes its report.
 
 **Only tested:**
 - Finding overlaps, mismatches and missing ranges, and which hosts are blamed. That's compared with
   a slow model on random fleets.
-- That the planner's fixes pass the checks, end every conflict but malformed lines, give no range to
-  a user who has none, and change nothing when they're asked for again. That a file's `changes` turn
-  its old text into the new. That with one line for each user, running containers block a fix only
-  if a full search finds none. These also run on random fleets.
+- That fixes pass the checks, end every conflict but malformed lines, give no range to a user who
+  has none, and change nothing when they're asked for again. That a file's `changes` turn its old
+  text into the new. That with one line for each user, running containers block a fix only if a full
+  search finds none. These also run on random fleets.
 - That if the ranges in use can all stay where they are, once they're joined as NOTES.md says, they
   block nobody, and those whose hosts agree don't change. That an idle user who's alone on their
   hosts keeps the ranges that most of them agree on, unless those have a reserved id. These run on
