@@ -1117,6 +1117,64 @@ test "a retirement is of one moment, and touches no other caller's fix" with sce
   })
 }
 
+const overlapping: Text = "ann:100000:65536\nbo:150000:65536\n"
+const earlier = "2027-01-07T12:00:00Z"
+const later = "2027-01-07T12:00:05Z"
+
+// A report of Ann's and Bo's overlapping ranges.
+fn dated_json(collected_at: Str?, uids: List<Id> = []) -> Text {
+  body = report_json(overlapping, [], uids)
+  "\{\"collected_at\":{json.quote(collected_at else return body)},{body[1..]}"
+}
+
+// Host x has just reported Bo's container, at the later time. The scene is also given its agent.
+fn with_dated_report(scene: fn(TestClient, TestClient)) {
+  with_server(() => {
+    boss = log_in("boss")
+    agent = enroll(boss, "x")
+    expect agent.put("/report", dated_json(later, [200_000])).status() == 200
+    scene(boss, agent)
+  })
+}
+
+test "an older report doesn't replace a newer one, even after a restart" with scenarios {
+  with_dated_report((boss, agent) => {
+    stored = boss.get("/hosts/x")
+    wait(1s)
+    expect agent.put("/report", dated_json(earlier)).status() == 409
+    power_loss()
+    start([])
+    expect agent.put("/report", dated_json(earlier)).status() == 409
+    expect boss.get("/hosts/x").body == stored.body and stored.json_at("report.uids") == "[200000]"
+    expect files_in(boss.get("/fix")) == ["x subuid ann:215536:65536\nbo:150000:65536\n"]
+  })
+}
+
+test "an older report that's still uploading doesn't undo the newer one" with scenarios {
+  with_server(() => {
+    boss = log_in("boss")
+    agent = enroll(boss, "x")
+    (slow, quick) = tasks.all(
+      () => agent.with_slow_body(3s).put("/report", dated_json(earlier)),
+      () => agent.put("/report", dated_json(later, [200_000])),
+    )
+    expect quick.status() == 200 and slow.status() == 409
+    expect boss.get("/hosts/x").json_at("report.uids") == "[200000]"
+  })
+}
+
+test "a report counts if it's no older, has no time, or comes ten minutes on" with scenarios {
+  (sent, delay): (Str?, Duration) =
+    each((later, 0s), ("2027-01-07T12:00:06Z", 0s), (none, 0s), (earlier, 10m), (earlier, 11m))
+  with_dated_report((boss, agent) => {
+    expect enroll(boss, "y").put("/report", dated_json(earlier)).status() == 200
+    expect agent.put("/report", dated_json("noon")).status() == 400
+    wait(delay)
+    expect agent.put("/report", dated_json(sent)).status() == 200
+    expect boss.get("/hosts/x").json_at("report.uids") == "[]"
+  })
+}
+
 // Plays an agent as a bare client on the simulated network, and returns the raw response.
 fn send_raw(key: Str, body: Str, announced_size: Int) -> Text {
   head = "PUT /report HTTP/1.1\r\nHost: 127.0.0.1\r\nAuthorization: Bearer {key}\r\n"
