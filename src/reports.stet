@@ -12,14 +12,15 @@ pub const max_lines = 100_000
 pub type FileText = Text where it.count("\n") <= max_lines, "can't have over 100,000 lines"
 pub type VolumeName = Text where 1 <= it.size <= 1_024
 
-// No field has a default. An agent that left out `uids` would seem to have no containers running,
-// and a fix could then take their ids.
+// Only `collected_at`, which is by the agent's clock, has a default. An agent that left out `uids`
+// would seem to have no containers running, and a fix could then take their ids.
 pub data Report is Json {
   subuid: FileText,
   subgid: FileText,
   volumes: List<VolumeName>,
   uids: List<Id>,
   gids: List<Id>,
+  collected_at: Moment? = none,
 }
 
 pub fn Report.file(self, kind: FileKind) -> Str {

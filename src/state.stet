@@ -105,6 +105,17 @@ pub State is saved_state.Stored {
 
     tx.guard_rule("only a host's own key changes its report", by_own_agent)
 
+    none_older = reports.all_changes(before.reports, (_, was, new) => {
+      match (was?.at, was?.report.collected_at, new?.report.collected_at) {
+        (some(arrived), some(replaced), some(sent)) =>
+          replaced <= sent or (tx.now - arrived).abs() >= 10m
+        else => true
+      }
+    })
+
+    kept_none_older = tx.keeps_rule("for ten minutes, no older report replaces one", none_older)
+    proved require kept_none_older
+
     none_left =
       hosts.all_changes(before.hosts, (name, _, _) => hosts.has(name) or not reports.has(name))
     kept_none_left = tx.keeps_rule("a host that's removed leaves no report", none_left)
