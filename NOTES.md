@@ -31,6 +31,7 @@
 16. Once I push a fix that retires a user, they have no range in any file that it didn't list in
     `left_out`.
 17. Asking to retire someone changes nothing that's stored.
+18. For ten minutes after my host's report arrives, none with an earlier `collected_at` replaces it.
 
 ## Other rules
 Files and reports
@@ -45,7 +46,11 @@ Files and reports
 - A home can't be recorded for a name that's `.` or `..`, or has one of those between slashes.
 - A malformed line grants no range, even if it only ends in CR or a space, which some tools accept.
 - A report is JSON, so one whose files aren't UTF-8 is refused.
-- The last report to arrive counts, however old it is, until its host is removed.
+- The stored report counts, however old it is, until it's replaced or its host is removed.
+- `collected_at` is compared to the microsecond, and a null counts as missing. Each report that's
+  accepted begins another ten minutes, and one that's refused doesn't.
+- Those ten minutes are by the server's clock, and also end if it's set back to ten minutes before
+  the stored report arrived.
 - An agent is believed about its volumes and containers, so one bad host can block or reshape the
   fix for every host that it says it shares a home with.
 - A host's name is in lower case. Its key outlasts the administrator who made it.

@@ -29,7 +29,15 @@ containers own. For a run of ids within one range, its first and last are enough
 
     curl -H "Authorization: Bearer KEY" -X PUT 127.0.0.1:8080/report --json '{
       "subuid": "ann:100000:65536\nbo:150000:65536\n", "subgid": "ann:100000\n",
-      "volumes": ["filer:/home"], "uids": [100999], "gids": []}'
+      "volumes": ["filer:/home"], "uids": [100999], "gids": [],
+      "collected_at": "2027-01-07T12:00:05Z"}'
+
+`collected_at` is optional, and is when the agent read all that, in the form of `reported_at` (RFC
+3339). It keeps a slow report from undoing a newer one: if it's earlier than the stored report's,
+the report gets a 409 and changes nothing. That has two limits, past which the last to arrive counts:
+- It applies only for ten minutes after the stored report arrived, so that a wrong clock can't lock
+  a host out.
+- Both reports need a `collected_at`.
 
 Then look at the conflicts, and ask for a fix. Here it moves Bo, since Ann has a container running.
 
@@ -41,7 +49,7 @@ Then look at the conflicts, and ask for a fix. Here it moves Bo, since Ann has a
 
 | Route | What it does |
 |-|-|
-| `PUT /report` | Replaces the report of the host whose key is sent, and lists its malformed lines. Every field is required. Up to 8 MiB, and 100,000 lines a file |
+| `PUT /report` | Replaces the report of the host whose key is sent, and lists its malformed lines. Every field but `collected_at` is required. Up to 8 MiB, and 100,000 lines a file |
 | `GET /conflicts` | Lists conflicts by user and host. Takes `user`, `host`, `offset` and `limit` (1,000, or up to 10,000) |
 | `GET /conflicts.csv` | All of them as a sheet. Takes `user` and `host` |
 | `GET /fix` | Proposes a fix. Takes `retire`, once for each user who has left |
@@ -231,6 +239,8 @@ checked that:
 - Each one but `POST /login` and `GET /healthz` is declared to need a session or a key. Which of
   those it takes is only tested.
 - None removes a host and leaves its report.
+- None replaces a report with one whose `collected_at` is earlier, within ten minutes of its arrival
+  by the server's clock. That the other reports are accepted is only tested.
 - None adds an administrator with a name and password, or makes a key, without first calling the
   library's check of the caller's own password, which may let off only a session under ten minutes
   old. That the check gets the right caller and password, and refuses as it should, is only tested.

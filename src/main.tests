@@ -9,7 +9,8 @@ import server/access_test { Customer }
 import server/fakes
 import server/request_search
 import server/scenarios {
-  Reply, TestClient, anonymous, as_user, day, kill, power_loss, send_sigterm, start, wait,
+  Reply, TestClient, anonymous, as_user, day, kill, move_clock, power_loss, send_sigterm, start,
+  wait,
 }
 import server/two_worlds
 import ./fleet { Host }
@@ -1172,6 +1173,44 @@ test "a report counts if it's no older, has no time, or comes ten minutes on" wi
     wait(delay)
     expect agent.put("/report", dated_json(sent)).status() == 200
     expect boss.get("/hosts/x").json_at("report.uids") == "[]"
+  })
+}
+
+test "times are compared as moments, to a fraction of a second" with scenarios {
+  with_dated_report((boss, agent) => {
+    expect boss.get("/hosts/x").text_at("report.collected_at") == "2027-01-07T12:00:05.000Z"
+    expect agent.put("/report", dated_json("2027-01-07T13:00:00+01:00")).status() == 409
+    expect agent.put("/report", dated_json("2027-01-07T07:00:05.000002-05:00")).status() == 200
+    kill()
+    start([])
+    expect agent.put("/report", dated_json("2027-01-07T12:00:05.000001Z")).status() == 409
+  })
+}
+
+test "no wrong clock locks a host out for over ten minutes" with scenarios {
+  with_dated_report((_, agent) => {
+    expect agent.put("/report", dated_json("9999-12-31T23:59:59Z")).status() == 200
+    wait(599s)
+    expect agent.put("/report", dated_json(later)).status() == 409
+    wait(1s)
+    expect agent.put("/report", dated_json(later)).status() == 200
+
+    move_clock(-day)
+    expect agent.put("/report", dated_json(earlier)).status() == 200
+  })
+}
+
+test "whatever fails as one host's reports cross, the newest that was acknowledged stays"
+    with scenarios {
+  with_server(() => {
+    boss = log_in("boss")
+    agent = enroll(boss, "x")
+    sent = List.filled_by(3, i => dated_json("2027-01-07T12:00:0{i}Z", [i]))
+    expect agent.put("/report", sent[0]).status() == 200
+    replies = simulate(() => tasks.map_index(3, i => agent.put("/report", sent[i])))
+    for i, reply in replies {
+      if reply.end is :status(200) { expect boss.get("/hosts/x").int_at("report.uids.0") >= i }
+    }
   })
 }
 
