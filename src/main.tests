@@ -262,6 +262,44 @@ test "the first administrator adds and removes the others" with scenarios {
   })
 }
 
+fn restart_as(name: Str) {
+  start(["ADMIN_NAME={name}", "ADMIN_PASSWORD={name} password"])
+}
+
+fn try_login(name: Str) -> Reply {
+  anonymous().post("/login", "name={name}&password={name}+password", :form)
+}
+
+// The path by which this administrator is removed.
+fn path_of(name: Str) -> Text { "/admins/{try_login(name).text_at("id")}" }
+
+test "an administrator from new settings locks out the last one, and so can the next"
+    with scenarios {
+  with_server(() => {
+    agent = enroll(log_in("boss"), "x")
+    for (former, next) in [("boss", "chief"), ("chief", "head")] {
+      (session, path) = (log_in(former), path_of(former))
+      restart_as(next)
+      expect session.delete(path_of(next)).status() == 403
+      expect log_in(next).delete(path).status() == 204
+      expect session.get("/hosts").status() == 401 and try_login(former).status() == 401
+
+      restart_as(each(former, former.upper_ascii()))
+      expect session.get("/hosts").status() == 401 and try_login(former).status() == 401
+      expect log_in(next).get("/admins").int_at("admins.size") == 1
+      report(agent, ann_line)
+    }
+  })
+}
+
+test "a new password in the settings does nothing by itself" with scenarios {
+  with_server(() => {
+    start(["ADMIN_NAME=boss", "ADMIN_PASSWORD=another password"])
+    expect anonymous().post("/login", "name=boss&password=another+password", :form).status() == 401
+    expect try_login("boss").status() == 200
+  })
+}
+
 test "conflicts are listed by user and host, and can be filtered and paged" with scenarios {
   with_server(() => {
     boss = log_in("boss")
