@@ -292,6 +292,71 @@ test "an administrator from new settings locks out the last one, and so can the 
   })
 }
 
+data Joined { name: Text, path: Text, session: TestClient, is_from_settings: Bool }
+
+fn joined(name: Str, is_from_settings: Bool) -> Joined {
+  Joined { name, path: path_of(name), session: log_in(name), is_from_settings }
+}
+
+test "whoever the settings add can remove all but those whom they add later" (seed: u64)
+    with scenarios {
+  var rng = random.new(seed)
+  with_server(() => {
+    var all: List<Joined> = [joined("boss", true)], removed = Set<Int>()
+    for step in 0..3 {
+      name = "{["a", "z"][rng.below(2)]}{step}"
+      if rng.below(3) == 0 {
+        expect all[0].session.post("/admins", admin_json(name, "boss password")).status() == 201
+        all.push(joined(name, false))
+      } else {
+        move_clock((rng.below(3) - 1) * 1h)
+        restart_as(name)
+        all.push(joined(name, true))
+      }
+    }
+
+    for _ in 0..8 {
+      (by, of) = (rng.below(all.size), rng.below(all.size))
+      if rng.below(4) == 0 and all[of].is_from_settings { restart_as(all[of].name) }
+      status = all[by].session.delete(all[of].path).status()
+      if removed.has(by) {
+        expect status == 401 and try_login(all[by].name).status() == 401
+      } else if not all[by].is_from_settings {
+        expect status == 403
+      } else if removed.has(of) {
+        expect status == 404
+      } else {
+        expect status == if of < by or not all[of].is_from_settings { 204 } else { 403 }
+        if status == 204 { removed.add(of) }
+      }
+    }
+  })
+}
+
+test "an administrator who's being removed can't strike back, or leave a way in that's unlisted"
+    with scenarios {
+  with_server(() => {
+    boss = joined("boss", true)
+    restart_as("chief")
+    chief = joined("chief", true)
+    (removal, revenge, (added, enrolled)) = simulate(
+      only: [],
+      () => tasks.all(
+        () => chief.session.delete(boss.path),
+        () => boss.session.delete(chief.path),
+        () => tasks.all(
+          () => boss.session.post("/admins", admin_json("eve")),
+          () => boss.session.post("/hosts", `{"name":"x"}`),
+        ),
+      ),
+    )
+    expect removal.status() == 204 and revenge.status() is 401 | 403
+    expect chief.session.get("/admins").contains("eve") == (added.status() == 201)
+    expect (chief.session.get("/hosts").int_at("hosts.size") == 1) == (enrolled.status() == 201)
+    expect boss.session.post("/hosts", `{"name":"y"}`).status() == 401
+  })
+}
+
 test "a new password in the settings does nothing by itself" with scenarios {
   with_server(() => {
     start(["ADMIN_NAME=boss", "ADMIN_PASSWORD=another password"])
