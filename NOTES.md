@@ -32,6 +32,7 @@
     `left_out`.
 17. Asking to retire someone changes nothing that's stored.
 18. For ten minutes after my host's report arrives, none with an earlier `collected_at` replaces it.
+19. An administrator who's been removed can do nothing more, even after a restart.
 
 ## Other rules
 Files and reports
@@ -55,6 +56,8 @@ Files and reports
   fix for every host that it says it shares a home with.
 - A host's name is in lower case. Its key outlasts the administrator who made it.
 - A session under ten minutes old isn't asked for its owner's password, so a wrong one is ignored.
+- Each administrator whom the settings add gets a higher `role` than anyone has, which a login shows.
+  Older data may have several with role 1, and of those, the later by the server's clock ranks higher.
 
 Conflicts
 - subuid and subgid are handled apart, and don't have to match each other.

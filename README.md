@@ -10,7 +10,7 @@ host, and proposes fixed files for an administrator to push out. It never change
 
 | Setting | Meaning | Default |
 |-|-|-|
-| `ADMIN_NAME`, `ADMIN_PASSWORD` | The first administrator, who adds the others | |
+| `ADMIN_NAME`, `ADMIN_PASSWORD` | An administrator who adds and removes the others. Each name is added only once | |
 | `HOST`, `PORT` | Where to listen. Off this machine, put it behind a proxy that does TLS | 127.0.0.1, 8080 |
 | `HOSTS` | The DNS names that it answers to | |
 | `DATA` | The folder for its data | data |
@@ -59,7 +59,7 @@ Then look at the conflicts, and ask for a fix. Here it moves Bo, since Ann has a
 | `DELETE /hosts/NAME` | Forgets a host, its report and its key |
 | `GET /homes`, `PUT` and `DELETE /homes/USER` | The `volume` that holds each user's home. Send a slash in a name as %2F |
 | `POST /login`, `/logout`, `/password` | Sessions. The last takes `password` and `new_password` |
-| `GET` and `POST /admins`, `DELETE /admins/ID` | For the first administrator. A new one has a `name` and a `password`. Ten minutes after logging in, adding one needs the caller's `own_password` too |
+| `GET` and `POST /admins`, `DELETE /admins/ID` | For an administrator whom the settings added. A new one has a `name` and a `password`. Ten minutes after logging in, adding one needs the caller's `own_password` too |
 | `GET /healthz` | Open to anyone |
 
 A conflict is a `malformed` line, an `overlap` on one host, or a `mismatch` or a `missing` range
@@ -91,6 +91,22 @@ on disk under the old ids, and their ownership is yours to change.
 With 1,000 hosts of 1,000 users, a fix took 4 s and 280 MB with a line wrong in each file, and 5 s
 and 650 to 850 MB with every line wrong. A request may use 2 GiB and a minute of CPU time. That's
 enough to list 8 million conflicts, and with many more you have to filter them by host.
+
+## Locking out an administrator
+
+An administrator whom the settings added can remove anyone but themselves and those whom the settings
+added later. So if the first has left, or their password is stolen, add another. **A new
+`ADMIN_PASSWORD` alone does nothing,** and the old one still logs in.
+
+1. Restart with a new `ADMIN_PASSWORD`, and an `ADMIN_NAME` that no administrator has had.
+2. Log in with those, and find the old administrator's `id` in `GET /admins`.
+3. Send `DELETE /admins/ID`. Their sessions and password stop working at once, and a restart with
+   their settings doesn't bring them back.
+4. Look at `GET /admins` again, and remove anyone whom they shouldn't have added.
+5. Hosts' keys keep working. Replace any that they may have made or seen, by
+   `POST /hosts/NAME/key`, and remove any host that they shouldn't have enrolled.
+
+Do the same, with another name, whenever you need to.
 
 ## Retiring users
 
@@ -275,6 +291,8 @@ checked that:
 - Which entries in `keep` are refused, and that a drain's reply has no file to push.
 - That a report is stored as it was sent, that the routes pass the stored data and `FIRST_FREE_ID`
   to the proved functions, and that their answers reach the JSON and the CSV.
+- Who may remove whom, and that a removed administrator stays locked out. That runs on random
+  series of restarts and removals.
 - Who may call each route, and that no reply to an agent or a stranger depends on another host's
   report or on the homes.
 - That an acknowledged report survives crashes and disk faults.

@@ -1,5 +1,5 @@
-// Administrators' accounts. Nobody can sign up, so every member is an administrator. The one from
-// the settings is also staff, and adds and removes the others.
+// Administrators' accounts. Nobody can sign up, so every member is an administrator. Those from the
+// settings are also staff, who add and remove the others, and any staff who came before them.
 import json { Json }
 import server/account
 import server/http { Anyone, NoLimit, Request, Response, SignedIn, Staff }
@@ -12,6 +12,13 @@ pub const staff_role = 1
 // An account or a host's key outlasts the session that made it, so an older session has to send its
 // owner's password again.
 pub const password_grace = 10m
+
+// Adds the administrator whom the settings name, unless that name has been used before. Their role
+// is above everyone else's.
+pub fn add_from_settings() {
+  highest = database.members().list().items.map(member => member.role).max() else 0
+  members.add_admin_from_env("ADMIN_NAME", "ADMIN_PASSWORD", database, max(highest + 1, staff_role))
+}
 
 pub fn add_routes(edit router: http.Router<Text>) {
   router.write("POST /logout", log_out)
@@ -73,7 +80,21 @@ fn list(_: Staff<Text>) -> AdminList {
 
 fn remove(caller: Staff<Text>, request: Request, id: Str) -> Response {
   database.write(request, caller, (_, tx) => {
-    members.remove_account(edit tx, id, members.as_staff(caller), database)
+    permission = if is_earlier_peer(tx.members, id, tx.user_id) {
+      members.allowed_by_app()
+    } else {
+      members.as_staff(caller)  // This covers just the lower roles.
+    }
+
+    members.remove_account(edit tx, id, permission, database)
     http.empty(204)
   })
+}
+
+// Older data may have several staff with one role. All that shows their order is when each joined,
+// which is by the clock.
+fn is_earlier_peer(all: members.Members, id: Str, caller_id: Str) -> Bool {
+  in_order = all.list().items
+  at = in_order.find_where(member => member.id == caller_id) else return false
+  in_order[..at].any(member => member.id == id and member.role == in_order[at].role)
 }

@@ -357,6 +357,41 @@ test "an administrator who's being removed can't strike back, or leave a way in 
   })
 }
 
+// Adds OLD_NAME as older builds added every administrator from the settings, and then runs `main`.
+fn main_with_one_role() -> u8 {
+  {
+    with saved_state.Store = database.open() {
+      members.add_admin_from_env("OLD_NAME", "OLD_PASSWORD", database, accounts.staff_role)
+      database.close()
+    }
+  } catch _ {
+    return 1
+  }
+
+  main()
+}
+
+test "of two administrators whom an older build added, the later removes the earlier"
+    with scenarios {
+  settings: [Str] = ["OLD_NAME=boss", "OLD_PASSWORD=boss password"]
+  scenarios.run(main_with_one_role, settings: settings, () => {
+    for name in ["chief", "aide"] { start(["OLD_NAME={name}", "OLD_PASSWORD={name} password"]) }
+    restart_as("aide")
+    [boss, chief, aide] =
+      ["boss", "chief", "aide"].map(name => joined(name, true)) else panic("there are three")
+    for (by, of) in [(boss, chief), (chief, chief), (chief, aide)] {
+      expect by.session.delete(of.path).status() == 403
+    }
+
+    expect chief.session.delete(boss.path).status() == 204
+    expect chief.session.delete(boss.path).status() == 404 and try_login("boss").status() == 401
+
+    restart_as("head")
+    expect aide.session.delete(path_of("head")).status() == 403
+    expect log_in("head").delete(aide.path).status() == 204
+  })
+}
+
 test "a new password in the settings does nothing by itself" with scenarios {
   with_server(() => {
     start(["ADMIN_NAME=boss", "ADMIN_PASSWORD=another password"])
