@@ -1256,6 +1256,65 @@ test "a retirement is of one moment, and touches no other caller's fix" with sce
   })
 }
 
+const login_line: Text = "ann:1000:1\n"
+
+// Hosts a and b map Ann's own id, and c's file is empty. The scene is also given their agents.
+fn with_new_host(scene: fn(TestClient, [TestClient])) {
+  with_shared_home(boss => {
+    agents = ["a", "b", "c"].map(name => enroll(boss, name))
+    for agent in agents[..2] { report(agent, login_line + ann_line, ["v"]) }
+    report(agents[2], "", ["v"])
+    scene(boss, agents)
+  })
+}
+
+test "a user is blocked until a new host has the line for their login id" with scenarios {
+  with_new_host((boss, agents) => {
+    fix = boss.get("/fix")
+    expect files_in(fix) == [] and fix.json_at("left_out") == subuid_on(["a", "b", "c"])
+    expect fix.json_at("blocked")
+      == `[{"user":"ann","file":"subuid","running_on":[],"reason":"has to keep login id 1000, but a host that mounts their home doesn't give it to them, so mend the files by hand"}]`
+
+    report(agents[2], login_line, ["v"])
+    mended = boss.get("/fix")
+    expect files_in(mended) == ["c subuid {login_line}{ann_line}"] and size_of(mended) == "1 1 0"
+  })
+}
+
+test "a login id's line stops no container, and goes when its user retires" with scenarios {
+  with_new_host((boss, agents) => {
+    retired = boss.get("/fix?retire=ann")
+    expect files_in(retired) == ["a subuid ", "b subuid "] and retired.json_at("blocked") == "[]"
+    expect stops_in(drain(boss)) == []
+
+    report(agents[0], login_line + ann_line, ["v"], [1000])
+    expect stops_in(drain(boss)) == [] and totals_in(drain(boss)) == "0 0 3 then 0 0 3"
+    expect boss.get("/fix").json_at("blocked.0.running_on") == `["a"]`
+
+    report(agents[0], login_line + ann_line, ["v"], [100_999])
+    expect stops_in(drain(boss)) == [] and boss.get("/fix").json_at("blocked.0.running_on") == "[]"
+  })
+}
+
+test "of two users with one login id, one is blocked" with scenarios {
+  with_server(() => {
+    boss = log_in("boss")
+    report(enroll(boss, "x"), "root:1000:1\n{login_line}")
+    fix = boss.get("/fix")
+    expect files_in(fix) == [] and fix.json_at("left_out") == subuid_on(["x"])
+    expect fix.json_at("blocked")
+      == `[{"user":"ann","file":"subuid","running_on":[],"reason":"has to keep login id 1000, but so does root on x, so mend the file by hand"}]`
+    expect files_in(boss.get("/fix?retire=root")) == ["x subuid {login_line}"]
+  })
+}
+
+test "a longer range below FIRST_FREE_ID still moves for a new host" with scenarios {
+  with_new_host((boss, agents) => {
+    for agent in agents[..2] { report(agent, "ann:10000:65536\n", ["v"]) }
+    expect files_in(boss.get("/fix")) == ["a", "b", "c"].map(on => "{on} subuid {ann_line}")
+  })
+}
+
 const overlapping: Text = "ann:100000:65536\nbo:150000:65536\n"
 const earlier = "2027-01-07T12:00:00Z"
 const later = "2027-01-07T12:00:05Z"
