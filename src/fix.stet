@@ -10,7 +10,7 @@ import ./pinned { Obstacle, Outcome, Stuck }
 import ./ranges { Id }
 import ./reserved { Reserved }
 import ./safety { homes_agree, mounts_home, none_overlap, none_retired, none_shrinks, protects_use }
-import ./spared { spares_reserved }
+import ./spared { keeps_logins, spares_reserved }
 import ./subid_file { Entry, entries, other_lines }
 
 pub data Refusal { block: Block, obstacle: Obstacle }
@@ -57,6 +57,7 @@ pub fn propose(fleet: Fleet, first_free: Id, retired: Set<Text> = Set()) -> Fix 
         and protects_use(entries(host.file), entries(text), host.in_use, retired)
         and none_shrinks(entries(host.file), entries(text), host.in_use)
         and none_retired(entries(text), retired)
+        and keeps_logins(entries(host.file), entries(text), first_free, retired)
         and other_lines(text) == other_lines(host.file)
     }
   }

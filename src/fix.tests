@@ -4,8 +4,8 @@ import ./conflicts
 import ./patch { Change }
 import ./ranges { Range }
 import ./samples {
-  any_fleet, crowded_fleet, fleet_of, host, ids_of, linked_with, packed_fleet, peers, ragged_fleet,
-  users,
+  any_fleet, crowded_fleet, fleet_of, host, ids_of, linked_with, login_fleet, packed_fleet, peers,
+  ragged_fleet, users,
 }
 
 fn files_after(take hosts: List<Host>, retired: [Text] = []) -> List<Text> {
@@ -46,6 +46,18 @@ test "so does one for users with several lines, at either end of the ids" (seed:
   expect_good_fix(ragged_fleet(edit rng, lowest), Id(lowest + rng.below(3) * 20))
 }
 
+// The ids that the user has a line of their own for, below `first_free`.
+fn logins_of(file: Str, user: Str, first_free: Int) -> List<Int> {
+  ids_of(file, user).filter(id => id < first_free and lines_of(file).has("{user}:{id}:1")).keys()
+}
+
+test "so does one where many lines are for a login id" (seed: u64) {
+  var rng = random.new(seed)
+  for _ in 0..10 {
+    expect_good_fix(login_fleet(edit rng), Id([10, 20, 50][rng.below(3)]))
+  }
+}
+
 // Makes the changes as someone would by hand.
 fn lines_after(file: Str, changes: [Change]) -> List<Text> {
   var lines = List<Text>()
@@ -82,6 +94,7 @@ fn expect_good_fix(before: Fleet, first_free: Id) {
     for user in users {
       (had, has) = (ids_of(old_host.file, user), ids_of(text, user))
       expect old_host.in_use.all(id => has.has(id) or not had.has(id))
+      expect logins_of(old_host.file, user, first_free).all(id => has.has(id))
       expect has.is_empty()
         == peers(before, old_host, user).all(it => ids_of(it.file, user).is_empty())
       expect has.all(id => may_have(before, old_host, user, id, first_free))

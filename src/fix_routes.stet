@@ -15,6 +15,7 @@ import ./patch { Change, Patch }
 import ./ranges { Id, Range }
 import ./reports { FileKind, max_lines }
 import ./safety { mounts_home, none_overlap, none_retired, none_shrinks, protects_use }
+import ./spared { keeps_logins }
 import ./state { database, State }
 import ./subid_file { entries, other_lines }
 
@@ -166,6 +167,7 @@ pub fn is_safe_once_pushed(
       and protects_use(before, after, host.in_use, retired)
       and none_shrinks(before, after, host.in_use)
       and none_retired(after, retired)
+      and keeps_logins(before, after, first_free_id, retired)
       and keeps_other_lines
   }
 

@@ -86,6 +86,24 @@ pub fn packed_fleet(edit rng: random.Rng) -> Fleet {
   fleet_of(hosts)
 }
 
+// Draws a fleet in which many lines are for a single id, often inside a longer range. They're
+// between 0 and 40, and its hosts mostly agree.
+pub fn login_fleet(edit rng: random.Rng) -> Fleet {
+  var hosts = List<Host>(), lines = List<Text>()
+  for index in 0..1 + rng.below(3) {
+    lines.retain(_ => rng.below(10) > 0)
+    for _ in 0..if index == 0 { 2 + rng.below(4) } else { rng.below(2) } {
+      count = if rng.below(2) == 0 { 1 } else { 2 + rng.below(18) }
+      lines.push("{users[rng.below(4)]}:{rng.below(22)}:{count}")
+    }
+
+    in_use = List.filled_by(rng.below(3), _ => Id(rng.below(40)))
+    hosts.push(host("h{index}", lines.join(" "), in_use))
+  }
+
+  fleet_of(hosts)
+}
+
 pub fn any_fleet(edit rng: random.Rng) -> Fleet {
   match rng.below(3) {
     0 => crowded_fleet(edit rng)

@@ -1,5 +1,5 @@
-// The rules about reserved ids, and their check. reserved.stet is how the planner follows them, and
-// the two share no code.
+// The rules about reserved ids and login ids, and their checks. They share no code with the
+// planner.
 import ./fleet { Fleet }
 import ./id_set { IdSet }
 import ./ranges { Id, Range, has_id }
@@ -45,6 +45,20 @@ pub spec fn spares_reserved(
 ) -> Bool {
   every host, lines in after {
     every new in lines { may_have(fleet, before, host, new, first_free) }
+  }
+}
+
+// A line for a single id below `first_free` names a login id, and its user goes on having that id.
+pub spec fn keeps_logins(
+  before: [Entry],
+  after: [Entry],
+  first_free: Int,
+  retired: Set<Text>,
+) -> Bool {
+  every line in before {
+    if line.range.count == 1 and line.range.start < first_free and not retired.has(line.user) {
+      gives(after, line.user, line.range.start)
+    }
   }
 }
 
