@@ -33,6 +33,7 @@
 17. Asking to retire someone changes nothing that's stored.
 18. For ten minutes after my host's report arrives, none with an earlier `collected_at` replaces it.
 19. An administrator who's been removed can do nothing more, even after a restart.
+20. A fix never takes my login id from me on a host that has a line for it, unless I'm retired.
 
 ## Other rules
 Files and reports
@@ -95,6 +96,18 @@ Fixes
   have it. So one host's `ann:0:65536` can't spread.
 - An id that a container owns outside every range on its host is reserved too. It goes only to a
   user who has it on another host that mounts their home.
+
+Login ids
+- A login id may end up inside a longer range of its user's. If none of theirs has it, it gets a
+  line of its own on each host that mounts their home.
+- Another user's range that has a login id moves if it's idle, and slides if it's in use. If it
+  can't, that other user is the one who's blocked.
+- If several users have one login id on a host, all but one are blocked.
+- A user gets an entry in `blocked` for each login id that a host lacks or that someone else has too.
+  Its `running_on` has just the hosts where a container owns that id on such a line. Linked hosts
+  then get no other entries but a retirement's, since stopping containers wouldn't be enough.
+- A user's second and later login ids count toward the 1,000,000 lines, on each host that has no
+  line for just that id.
 
 Retiring
 - A retired user is blocked if a container owns an id in one of their ranges, even an id that's in

@@ -68,7 +68,7 @@ among the hosts that mount a user's home. A fix has four lists:
 - `files`: each file that changes, with its whole new `text`, its `changes`, and the `malformed`
   lines that are still in it and need mending by hand.
 - `blocked`: each user who can't be given a range or retired, with the `reason`, and the hosts that
-  they're `running_on`. Usually some containers have to stop, or a file in doubt has to be mended.
+  they're `running_on`. Usually some containers have to stop, or a file has to be mended by hand.
 - `left_out`: the files that get no fix until that's dealt with.
 - `unreported`: enrolled hosts that have never reported, and so weren't considered.
 
@@ -83,6 +83,12 @@ up.
 
 That rule has a limit: a malformed line protects nothing while no container owns such an id. A fix
 may then give the ids that the line was meant to grant to someone else.
+
+A line for a single id below `FIRST_FREE_ID`, such as `ann:1000:1`, names a **login id**. A fix never
+takes that id from its user on that host, unless they're retired. Nor does it give the id to them on
+another host, so where a host that mounts their home lacks it, they're blocked. Someone is also
+blocked if two users have the same login id, or another's range can't get clear of one. The `reason`
+names the id, and `GET /conflicts?user=NAME` shows the files to mend by hand.
 
 A fix is only as fresh as the reports. Before you push a file, look at its `reported_at`, and check
 that the host's copy still has the hash `replaces_sha256`. A user whose range moves still has files
@@ -221,6 +227,7 @@ right, and that no fix skips them. In each file that isn't left out:
 - A user who had a range keeps at least one, though an idle one may move or shrink. The exception is
   a retired user, who has none. So a file where a retired user's range is in use is left out.
 - An id below `FIRST_FREE_ID` goes only to a user who has it on that host.
+- A user still has each of their login ids, unless they're retired. It may be in a longer range.
 - An id that a container owns goes only to a user who has it on that host, or on another if both
   mount their home.
 - Malformed lines, comments and blank lines are all still there, in order.
@@ -268,12 +275,13 @@ checked that:
   a slow model on random fleets.
 - That fixes pass the checks, end every conflict but malformed lines, give no range to a user who
   has none, and change nothing when they're asked for again. That a file's `changes` turn its old
-  text into the new. That with one line for each user, running containers block a fix only if a full
-  search finds none. These also run on random fleets.
-- That if the ranges in use can all stay where they are, once they're joined as NOTES.md says, they
-  block nobody, and those whose hosts agree don't change. That an idle user who's alone on their
-  hosts keeps the ranges that most of them agree on, unless those have a reserved id. These run on
-  random fleets too, with several lines for a user and no file in doubt.
+  text into the new. That with one line for each user, or no containers, login ids and running
+  containers block a fix only if a full search finds none. That a `reason` names a login id if the
+  containers alone would have fitted. These also run on random fleets.
+- That if the login ids and the ranges in use can all stay where they are, once they're joined as
+  NOTES.md says, they block nobody, and those whose hosts agree don't change. That an idle user who's
+  alone on their hosts keeps the ranges that most of them agree on, unless those have a reserved id.
+  These run on random fleets too, with several lines for a user and no file in doubt.
 - That a file in doubt holds back only a fix that would change it, only on the hosts linked to it,
   and with one entry in `blocked`. That's compared, on random fleets, with the fix that they'd get
   if their malformed lines were comments.

@@ -47,6 +47,19 @@ pub fn given_up_by(account: Account, hosts: [Host]) -> Block {
   block_of(account.user, Frozen.of(account.hosts), pieces, hosts)
 }
 
+// A block for each of the user's login ids. It's only placed if none of their others has the id.
+pub fn logins_of(account: Account, hosts: [Host], first_free: Id) -> List<Block> {
+  pieces = account.holdings
+    .filter(holding => holding.range.count == 1 and holding.range.start < first_free)
+    .map(holding => Piece { host: holding.host, range: holding.range })
+  if pieces.is_empty() { return [] }  // This saves copying the hosts.
+
+  shared_hosts = Frozen.of(account.hosts)
+  pieces
+    .group_by(piece => piece.range)
+    .map((_, same) => block_of(account.user, shared_hosts, same, hosts))
+}
+
 fn pieces_by_host(account: Account) -> List<List<Piece>> {
   account.holdings.chunks_by(holding => holding.host).map(run => {
     ranges.merged(run.map(holding => holding.range))

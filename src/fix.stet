@@ -5,6 +5,7 @@ import ./doubt { Doubt, is_in_doubt }
 import ./fleet { Account, Fleet, Host, link_hosts }
 import ./idle
 import ./left_out { leaves_out_fairly, less_retired }
+import ./logins { Logins }
 import ./patch { Patch }
 import ./pinned { Obstacle, Outcome, Stuck }
 import ./ranges { Id }
@@ -101,6 +102,11 @@ pub fn propose(fleet: Fleet, first_free: Id, retired: Set<Text> = Set()) -> Fix 
         and not safety.is_safe_on_host(host, it.text, before[index], after[index], retired) {
       panic("the plan breaks a rule on a host")
     }
+
+    if fix.patches[index] is not none
+        and not spared.takes_no_login(before[index], after[index], first_free, retired) {
+      panic("the plan takes a login id from its user")
+    }
   }
 
   if not safety.is_same_where_shared(fleet, after) {
@@ -176,16 +182,19 @@ fn plan(fleet: Fleet, first_free: Id, retired: Set<Text>) -> Fix {
   leaving = accounts.filter(account => retired.has(account.user))
   accounts.retain(account => not retired.has(account.user))
   labels = link_hosts(fleet.hosts.size, accounts)
-  var linked = Map<Size, List<Block>>()
+  var linked = Map<Size, List<Block>>(), login_blocks = Map<Size, List<Block>>()
   for account in take accounts {
-    linked.get_or_insert(labels[account.hosts[0]], [])
-      .append(blocks.needed_by(account, fleet.hosts))
+    label = labels[account.hosts[0]]
+    linked.get_or_insert(label, []).append(blocks.needed_by(account, fleet.hosts))
+    login_blocks.get_or_insert(label, []).append(blocks.logins_of(account, fleet.hosts, first_free))
   }
 
   var wanted = List.filled(fleet.hosts.size, List<Entry>())
   var refusals = List<Refusal>(), refused_labels = Set<Size>()
-  for label, all in linked {
-    match place(all, barred) {
+  for label, edit all in linked {
+    first_login = all.size
+    all.append(login_blocks.swap_remove(label) else panic("both have every label"))
+    match place(all, first_login, barred) {
       :placed(placed) => for it in placed.sorted_by(it => it.range) {
         block = all[it.block]
         for host in block.hosts {
@@ -330,10 +339,45 @@ fn find_flood(all: [Block], limit: Int) -> Stuck? {
   Stuck { block: worst.key, obstacle: :too_many_lines(worst.value) }
 }
 
-fn place(all: [Block], barred: Reserved) -> Outcome {
+// The blocks from `first_login` on are for login ids.
+fn place(all: [Block], first_login: Size, barred: Reserved) -> Outcome {
+  missing = logins.find_missing(all, first_login, barred)
+  if not missing.is_empty() { return :stuck(missing) }
   if find_flood(all, max_extra_lines) is some(stuck) { return :stuck([stuck]) }
-  match take pinned.place(all, barred) {
-    :placed(in_use) => idle.place(all, in_use, barred)
+
+  login_ids = Logins.of(all, first_login)
+  contested = login_ids.find_shared()
+  if not contested.is_empty() { return :stuck(contested) }
+
+  match take place_around(all[..first_login], barred, login_ids) {
+    :placed(placed) => :placed(login_ids.add_lines(all, first_login, placed))
+    :stuck(stuck) => :stuck(stuck)
+  }
+}
+
+// It first tries without regard to the login ids, so that one is blamed only if it's in the way.
+fn place_around(all: [Block], barred: Reserved, login_ids: Logins) -> Outcome {
+  unhindered = place_ranges(all, barred, Logins.empty())
+  :placed(placed) = unhindered else return unhindered
+  takers = placed.filter_map(it => {
+    taken = try login_ids.taken_by(all[it.block], it.range)
+    Stuck { block: it.block, obstacle: :login_in_the_way(taken) }
+  })
+
+  if takers.is_empty() { return unhindered }
+
+  outcome = place_ranges(all, barred, login_ids)
+  :stuck(stuck) = outcome else return outcome
+
+  // If none of those is stuck itself, one has crowded another block by sliding.
+  stuck_blocks = Set.of(stuck.map(it => it.block))
+  stuck_takers = takers.filter(it => stuck_blocks.has(it.block))
+  :stuck(if stuck_takers.is_empty() { takers } else { stuck_takers })
+}
+
+fn place_ranges(all: [Block], barred: Reserved, avoided: Logins) -> Outcome {
+  match take pinned.place(all, barred, avoided) {
+    :placed(in_use) => idle.place(all, in_use, barred, avoided)
     :stuck(stuck) => :stuck(stuck)
   }
 }

@@ -108,8 +108,8 @@ fn expect_good_fix(before: Fleet, first_free: Id) {
   expect propose(after, first_free).patches.all(it => it?.changes == [])
 }
 
-// A user's range in use, with every range that would do in its place.
-data Demand { hosts: List<Text>, options: List<Range> }
+// A user's range in use or login id, with every range that would do in its place.
+data Demand { user: Text, hosts: List<Text>, options: List<Range> }
 
 fn demand_of(fleet: Fleet, user: Str, hosts: [Host], first_free: Int) -> Demand? {
   var owned = List<Int>(), size = 0
@@ -131,14 +131,24 @@ fn demand_of(fleet: Fleet, user: Str, hosts: [Host], first_free: Int) -> Demand?
     }
   }
 
-  Demand { hosts: hosts.map(on => on.name), options }
+  Demand { user, hosts: hosts.map(on => on.name), options }
+}
+
+fn login_demands(fleet: Fleet, user: Str, hosts: [Host], first_free: Int) -> List<Demand> {
+  hosts.flat_map(on => logins_of(on.file, user, first_free)).map(id => {
+    is_allowed = hosts.all(on => may_have(fleet, on, user, id, first_free))
+    options: List<Range> = if is_allowed { [Range { start: id, count: 1 }] } else { [] }
+    Demand { user, hosts: hosts.map(on => on.name), options }
+  })
 }
 
 fn can_meet(demands: [Demand], chosen: [Range]) -> Bool {
   next = demands.get(chosen.size) else return true
   next.options.any(option => {
     for index, other in chosen {
-      if other.overlaps(option) and demands[index].hosts.any(name => next.hosts.has(name)) {
+      if other.overlaps(option)
+          and demands[index].user != next.user
+          and demands[index].hosts.any(name => next.hosts.has(name)) {
         return false
       }
     }
@@ -147,26 +157,89 @@ fn can_meet(demands: [Demand], chosen: [Range]) -> Bool {
   })
 }
 
-test "with one line for each user, a fix is refused only if a full search finds none" (seed: u64) {
-  var rng = random.new(seed)
-  var fleet = crowded_fleet(edit rng)
-  first_free = Id(each(10, 25, 70))
+fn with_first_lines(take fleet: Fleet) -> Fleet {
   for edit on in fleet.hosts {
     var seen = Set<Text>()
     on.file = entries(on.file).filter(it => seen.add(it.user)).map(it => it.line().text).join("\n")
   }
 
-  var demands = List<Demand>()
+  fleet
+}
+
+fn expect_refusal_only_if_needed(fleet: Fleet, first_free: Id) {
+  var demands = List<Demand>(), for_logins = List<Demand>()
   for on in fleet.hosts {
     for user in users {
       hosts = peers(fleet, on, user)
-      if hosts[0].name == on.name and demand_of(fleet, user, hosts, first_free) is some(demand) {
-        demands.push(demand)
-      }
+      if hosts[0].name != on.name { continue }
+      if demand_of(fleet, user, hosts, first_free) is some(demand) { demands.push(demand) }
+      for_logins.append(login_demands(fleet, user, hosts, first_free))
     }
   }
 
-  expect propose(fleet, first_free).refusals.is_empty() == can_meet(demands, [])
+  refusals = propose(fleet, first_free).refusals
+  expect refusals.is_empty() == can_meet(for_logins + demands, [])
+
+  // If the containers alone would have fitted, each reason names a login id.
+  if can_meet(demands, []) {
+    for refusal in refusals {
+      id = match refusal.obstacle {
+        :login_missing(it) => it
+        :login_shared(it) | :login_in_the_way(it) => it.id
+        else => panic("something else is blamed")
+      }
+
+      expect fleet.hosts.any(on => users.any(user => logins_of(on.file, user, first_free).has(id)))
+    }
+  }
+}
+
+test "with one line for each user, a fix is refused only if a full search finds none" (seed: u64) {
+  var rng = random.new(seed)
+  expect_refusal_only_if_needed(with_first_lines(crowded_fleet(edit rng)), Id(each(10, 25, 70)))
+}
+
+test "so is one with many login ids, or with several lines and no containers" (seed: u64) {
+  var rng = random.new(seed)
+  for _ in 0..10 {
+    var fleet = login_fleet(edit rng)
+    first_free = Id([10, 20, 50][rng.below(3)])
+    expect_refusal_only_if_needed(with_first_lines(fleet), first_free)
+    for edit on in fleet.hosts { on.in_use = [] }
+    expect_refusal_only_if_needed(fleet, first_free)
+  }
+}
+
+test "a longer range gives way to a login id, by moving or by sliding" {
+  shared = host("b", "bo:5:10")
+  expect files_after([host("a", "di:7:1 bo:5:10"), shared]) == ["di:7:1\nbo:15:10\n", "bo:15:10\n"]
+  expect files_after([host("a", "di:7:1 bo:5:10", [12]), shared])
+    == ["di:7:1\nbo:8:10\n", "bo:8:10\n"]
+}
+
+test "a login id stays in its user's longer range, and gets a line if that moves" {
+  expect files_after([host("a", "ann:7:1 ann:5:10")]) == ["ann:5:10\n"]
+  expect files_after([host("a", "ann:7:1"), host("b", "ann:5:10"), host("c", "ann:5:10")])
+    == List.filled(3, Text("ann:7:1\nann:15:10\n"))
+}
+
+test "a single id from the first free one on is no login id" {
+  expect files_after([host("a", "di:10:1 ed:10:1")]) == ["di:10:1\ned:11:1\n"]
+  expect files_after([host("a", "di:9:1 ed:9:1")]) == ["left out"]
+}
+
+// Each refusal's user, and the login id that's in their way.
+fn in_the_way_on(on: Host) -> List<Text> {
+  propose(fleet_of([on]), 10).refusals.map(refusal => {
+    :login_in_the_way(it) = refusal.obstacle else panic("something else is blamed")
+    "{refusal.block.user} {it.id}"
+  })
+}
+
+test "a login id is named if it leaves a range no room, even by way of another" {
+  expect in_the_way_on(host("a", "di:2:1 ed:0:4 ann:8:1 bo:6:10", [3, 12])) == ["ed 2"]
+  expect in_the_way_on(host("a", "ann:8:1 bo:6:10 cy:16:10", [12, 16])) == ["bo 8"]
+  expect in_the_way_on(host("a", "ann:8:1 bo:0:5 cy:5:4 cy:2:3", [0, 5])) == ["cy 8"]
 }
 
 test "a range below the first free id stays, when one host's copy of it is longer" {
@@ -273,10 +346,13 @@ fn can_all_stay(fleet: Fleet, first_free: Id) -> Bool {
   for on in fleet.hosts {
     var taken = Set<Int>()
     for user in users {
+      var ids = Set.of(peers(fleet, on, user).flat_map(it => logins_of(it.file, user, first_free)))
       for range in where_they_run(fleet, on, user) {
-        for id in range.start..range.end() {
-          if not taken.add(id) or not may_have(fleet, on, user, id, first_free) { return false }
-        }
+        for id in range.start..range.end() { ids.add(id) }
+      }
+
+      for id in ids {
+        if not taken.add(id) or not may_have(fleet, on, user, id, first_free) { return false }
       }
     }
   }
@@ -300,7 +376,9 @@ fn fleet_of_ann(edit rng: random.Rng) -> Fleet {
   }))
 }
 
-test "nobody is blocked if the ranges in use can stay where they are" (seed: u64) {
+test "nobody is blocked if the ranges in use and the login ids can stay where they are" (
+  seed: u64,
+) {
   var rng = random.new(seed)
   fleet = if each(false, true) { ragged_fleet(edit rng, 0) } else { fleet_of_ann(edit rng) }
   first_free = Id([0, 10, 200][rng.below(3)])

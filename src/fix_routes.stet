@@ -11,6 +11,7 @@ import ./agents { Malformed }
 import ./doubt { Doubt, is_in_doubt }
 import ./fix { Fix, Refusal }
 import ./fleet { Fleet, Host }
+import ./logins { Login }
 import ./patch { Change, Patch }
 import ./ranges { Id, Range }
 import ./reports { FileKind, max_lines }
@@ -272,6 +273,16 @@ fn reason_for(refusal: Refusal, hosts: [Host]) -> Text {
     }
     :still_owned(id) =>
       return "can't be retired while a running container owns id {id} in their range"
+    :login_missing(id) => {
+      why = "a host that mounts their home doesn't give it to them"
+      return "has to keep login id {id}, but {why}, so mend the files by hand"
+    }
+    :login_shared(Login { user, host, id }) => {
+      why = "so does {user} on {hosts[host].name}"
+      return "has to keep login id {id}, but {why}, so mend the file by hand"
+    }
+    :login_in_the_way(Login { user, host, id }) =>
+      "there's no room without {id}, which is {user}'s login id on {hosts[host].name}"
   }
 
   "{need}, but {hindrance}"

@@ -1,12 +1,18 @@
 // Places the blocks that no running container uses, around those that are in use.
 import ./blocks { Block, Held }
+import ./logins { Logins }
 import ./pinned { Outcome, Placed, Stuck }
 import ./ranges { Layout, Range, id_limit }
 import ./reserved { Reserved }
 
 // Returns a place for every block, given those of the blocks in use, in ascending order.
-pub fn place(all: [Block], take placed: List<Placed>, reserved: Reserved) -> Outcome {
-  keep_in_place(all, edit placed, reserved)
+pub fn place(
+  all: [Block],
+  take placed: List<Placed>,
+  reserved: Reserved,
+  avoided: Logins = Logins.empty(),
+) -> Outcome {
+  keep_in_place(all, edit placed, reserved, avoided)
   is_placed = Set.of(placed.map(it => it.block))
   if is_placed.size == all.size { return :placed(placed) }
 
@@ -34,12 +40,14 @@ data Bid { block: Size, held: Held, is_unanimous: Bool }
 
 // Gives each block a range that it already has, if one is free. The range that more hosts give goes
 // first, and among equals the one that ends sooner, which keeps the most in place.
-fn keep_in_place(all: [Block], edit placed: List<Placed>, reserved: Reserved) {
+fn keep_in_place(all: [Block], edit placed: List<Placed>, reserved: Reserved, avoided: Logins) {
   var bids = List<Bid>()
   for index, block in all {
     if block.pin is not none { continue }
     for held in block.held {
-      if held.range.count >= block.usual_count() and reserved.lets_keep(block, held) {
+      if held.range.count >= block.usual_count()
+          and reserved.lets_keep(block, held)
+          and avoided.taken_by(block, held.range) is none {
         bids.push(Bid { block: index, held, is_unanimous: block.is_on_every_host(held) })
       }
     }

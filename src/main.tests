@@ -1308,6 +1308,18 @@ test "of two users with one login id, one is blocked" with scenarios {
   })
 }
 
+test "a container whose range can't leave a login id is blocked, and a drain lists it"
+    with scenarios {
+  with_server(() => {
+    boss = log_in("boss")
+    report(enroll(boss, "x"), "{login_line}bo:0:65536\n", [], [5000])
+    expect boss.get("/fix").json_at("blocked")
+      == `[{"user":"bo","file":"subuid","running_on":["x"],"reason":"needs at least 65536 ids, including id 5000 for running containers, but there's no room without 1000, which is ann's login id on x"}]`
+    expect stops_in(drain(boss)) == ["x bo subuid 5000"]
+    expect changes_in(drain(boss)) == ["x subuid bo:100000:65536"]
+  })
+}
+
 test "a longer range below FIRST_FREE_ID still moves for a new host" with scenarios {
   with_new_host((boss, agents) => {
     for agent in agents[..2] { report(agent, "ann:10000:65536\n", ["v"]) }

@@ -6,6 +6,7 @@
 // these blocks are refused only if there's no way to place them all.
 import ./blocks { Block, Pin }
 import ./doubt { Doubt }
+import ./logins { Login, Logins }
 import ./ranges { Range }
 import ./reserved { Reserved, Window }
 
@@ -20,6 +21,9 @@ pub type Obstacle =
   | too_many_lines(own: Int)
   | in_doubt(host: Size, doubt: Doubt)
   | still_owned(id: Int)
+  | login_missing(id: Int)
+  | login_shared(Login)
+  | login_in_the_way(Login)
 
 // In these two, `block` is a position in the list of blocks.
 pub data Placed { block: Size, range: Range }
@@ -37,11 +41,11 @@ data Slot {
 fn Slot.latest_start(self) -> Int { min(@pin.core.start, @window.high - @pin.min_count) }
 
 // Places each block that has a pin. The result is in order of the cores.
-pub fn place(all: [Block], reserved: Reserved) -> Outcome {
+pub fn place(all: [Block], reserved: Reserved, avoided: Logins = Logins.empty()) -> Outcome {
   var slots = List<Slot>()
   for index, block in all {
     pin = block.pin else continue
-    window = reserved.window(block, pin.core)
+    window = avoided.narrow(reserved.window(block, pin.core), block, pin.core)
     slots.push(Slot { block: index, pin, window, clear_below: window.high })
   }
 

@@ -105,9 +105,10 @@ pub fn login_fleet(edit rng: random.Rng) -> Fleet {
 }
 
 pub fn any_fleet(edit rng: random.Rng) -> Fleet {
-  match rng.below(3) {
+  match rng.below(4) {
     0 => crowded_fleet(edit rng)
     1 => ragged_fleet(edit rng, 0)
+    2 => login_fleet(edit rng)
     else => packed_fleet(edit rng)
   }
 }

@@ -98,6 +98,18 @@ pub fn gives_no_reserved_id(
   true
 }
 
+pub fn takes_no_login(before: [Entry], after: [Entry], first_free: Id, retired: Set<Text>) -> Bool {
+  claim if result { keeps_logins(before, after, first_free, retired) }
+
+  low = ids_by_user(after.filter(new => new.range.start < first_free))
+  before.all(line => {
+    line.range.count > 1
+      or line.range.start >= first_free
+      or retired.has(line.user)
+      or holds_all(low, line.user, line.range.start, line.range.end())
+  })
+}
+
 // The entries that have a low id, or one that's in use. Most have neither.
 fn with_reserved_ids(lines: [Entry], in_use: [Id], first_free: Id) -> List<Entry> {
   proved require in_use.is_sorted()

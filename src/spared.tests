@@ -29,3 +29,13 @@ test "such an id goes to a user who has it on a host that shares their home" {
   expect not allows([lost, host("b", other, volumes: [])], "ann:20:10")
   expect not allows([host("a", "", [25], []), host("b", other)], "ann:20:10")
 }
+
+fn keeps(before: Str, after: Str, retired: [Text] = []) -> Bool {
+  takes_no_login(entries(host("", before).file), entries(host("", after).file), 10, Set.of(retired))
+}
+
+test "a login id stays with its user, on any line, unless they're retired" {
+  expect keeps("ann:9:1", each("ann:9:1", "ann:5:20", "ann:20:5 ann:8:2"))
+  expect not keeps("ann:9:1", each("", "ann:8:1", "ann:10:1", "bo:9:1 ann:20:1"), ["bo"])
+  expect keeps("ann:9:1", "", ["ann"]) and keeps("ann:10:1 bo:2:2", "")
+}
