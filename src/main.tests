@@ -1256,6 +1256,43 @@ test "a retirement is of one moment, and touches no other caller's fix" with sce
   })
 }
 
+// Bo's line is on host a, and not on b.
+fn with_bo_missing(scene: fn(TestClient)) {
+  with_three_homes(boss => {
+    report(enroll(boss, "a"), bo_line, ["v"])
+    report(enroll(boss, "b"), "", ["v"])
+    scene(boss)
+  })
+}
+
+test "a misspelled parameter is refused, and named" with scenarios {
+  with_bo_missing(boss => {
+    for (refused, field) in [
+      (boss.get("/fix?retier=bo"), "retier"),
+      (boss.get("/fix?retire[]=bo"), "retire[]"),
+      (boss.get("/fix?retire=bo&retier=ann"), "retier"),
+      (boss.post("/drain?retire=bo", "\{\}"), "retire"),
+      (boss.get("/conflicts?hots=a"), "hots"),
+      (boss.get("/conflicts.csv?limit=1"), "limit"),
+    ] {
+      expect refused.status() == 400 and refused.text_at("field") == field
+    }
+
+    expect anonymous().get("/fix?retier=bo").status() == 401
+  })
+}
+
+test "an empty parameter is no misspelling, and nor is an encoded one" with scenarios {
+  with_bo_missing(boss => {
+    expect files_in(boss.get("/fix?")) == ["b subuid {bo_line}"]
+    for query in ["retire=bo&", "&&retire=bo", "r%65tire=bo"] {
+      expect files_in(boss.get("/fix?{query}")) == ["a subuid "]
+    }
+
+    expect boss.get("/conflicts?user=bo&host=b&offset=0&limit=5").int_at("total") == 1
+  })
+}
+
 const login_line: Text = "ann:1000:1\n"
 
 // Hosts a and b map Ann's own id, and c's file is empty. The scene is also given their agents.
