@@ -1293,6 +1293,44 @@ test "an empty parameter is no misspelling, and nor is an encoded one" with scen
   })
 }
 
+// A parameter of one of the routes, or one with a slip in it, or any text.
+fn draw_name(edit rng: random.Rng, any_text: Str) -> Text {
+  name = Text(["retire", "user", "host", "offset", "limit", "keep"][rng.below(6)])
+  match rng.below(6) {
+    0 => name[..rng.below(name.size)]
+    1 => name + ["s", " ", "[]", ".0", ";", "=", "&"][rng.below(7)]
+    2 => name.upper_ascii()
+    3 => any_text.first_bytes(100)
+    else => name
+  }
+}
+
+test "each route over the whole fleet refuses just the names that it doesn't take" (
+  seed: u64,
+  any_text: Text,
+) with scenarios {
+  var rng = random.new(seed)
+  routes: List<(Text, Text, List<Text>)> = [
+    ("GET", "/fix", ["retire"]),
+    ("POST", "/drain", []),
+    ("GET", "/conflicts", ["user", "host", "offset", "limit"]),
+    ("GET", "/conflicts.csv", ["user", "host"]),
+  ]
+
+  with_bo_missing(boss => {
+    for (method, path, taken) in routes {
+      names = Set.of(List.filled_by(rng.below(3), _ => draw_name(edit rng, any_text))).keys()
+      query = names.map(it => "{it.percent_encode()}={if it == "retire" { "bo" } else { "1" }}")
+      reply =
+        boss.call(method, "{path}?{query.join("&")}", if method == "POST" { "\{\}" } else { "" })
+      match names.first_where(name => not taken.has(name)) {
+        some(wrong) => expect reply.status() == 400 and reply.text_at("field") == wrong
+        none => expect reply.status() == 200
+      }
+    }
+  })
+}
+
 const login_line: Text = "ann:1000:1\n"
 
 // Hosts a and b map Ann's own id, and c's file is empty. The scene is also given their agents.
