@@ -55,6 +55,7 @@ Files and reports
   the stored report arrived.
 - An agent is believed about its volumes and containers, so one bad host can block or reshape the
   fix for every host that it says it shares a home with.
+- Only the first unknown parameter is named, and one with an empty name, as in `?=1`, gets no `field`.
 - A host's name is in lower case. Its key outlasts the administrator who made it.
 - A session under ten minutes old isn't asked for its owner's password, so a wrong one is ignored.
 - Each administrator whom the settings add gets a higher `role` than anyone has, which a login shows.

@@ -62,6 +62,9 @@ Then look at the conflicts, and ask for a fix. Here it moves Bo, since Ann has a
 | `GET` and `POST /admins`, `DELETE /admins/ID` | For an administrator whom the settings added. A new one has a `name` and a `password`. Ten minutes after logging in, adding one needs the caller's `own_password` too |
 | `GET /healthz` | Open to anyone |
 
+`/conflicts`, `/conflicts.csv`, `/fix` and `/drain` give a 400 for a parameter that they don't take,
+with its name as the `field`.
+
 A conflict is a `malformed` line, an `overlap` on one host, or a `mismatch` or a `missing` range
 among the hosts that mount a user's home. A fix has four lists:
 
@@ -289,6 +292,7 @@ checked that:
   that no more files are left out than NOTES.md says, and that the next fix gives no range back
   where one was pushed. These run on random fleets.
 - Which names in `retire` are refused, and that the rest are the users that the fix retires.
+- Which parameters are refused.
 - That one host's flood of ranges doesn't keep hosts that aren't linked to it from their fix.
 - Which range a user gets, and a fix's `reason`, `running_on`, `reported_at`, `replaces_sha256` and
   `unreported`.

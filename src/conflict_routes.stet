@@ -6,6 +6,7 @@ import server/sheets
 import server/verbs { Verbs }
 import ./conflicts { Conflict }
 import ./fleet { Fleet }
+import ./parameters
 import ./reports { FileKind }
 import ./state { database, State }
 import ./subid_file { is_malformed }
@@ -26,6 +27,7 @@ Row is Json { writes_null = true }
 data ConflictList is Json { total: Int, conflicts: List<Row> }
 
 fn list(_: SignedIn<Text>, request: Request, filter: Filter, page: Page) -> ConflictList {
+  parameters.refuse_unknown(request, ["user", "host", "offset", "limit"])
   database.read(request, state => {
     all = rows(state, filter)
     ConflictList {
@@ -36,6 +38,7 @@ fn list(_: SignedIn<Text>, request: Request, filter: Filter, page: Page) -> Conf
 }
 
 fn export_sheet(_: SignedIn<Text>, request: Request, filter: Filter) -> Response {
+  parameters.refuse_unknown(request, ["user", "host"])
   database.read(request, state => {
     // Agents wrote these cells, and a sheet for people keeps them from running as formulas.
     var sheet = csv.Writer.for_people(',', [:words, :words])

@@ -6,6 +6,7 @@ import server/http { Request, SignedIn }
 import server/verbs { Verbs }
 import ./drain { Stop, Totals }
 import ./fix_routes { Blocked, FixResponse, LeftOut, Policy }
+import ./parameters
 import ./patch { Change }
 import ./ranges { Id }
 import ./reports { FileKind }
@@ -61,6 +62,7 @@ data Gain is Json { now: Totals, after: Totals }
 data DrainResponse is Json { stop: List<Stop>, after: LaterFix, totals: Gain }
 
 fn show(_: SignedIn<Text>, request: Request, body: DrainRequest) -> DrainResponse {
+  parameters.refuse_unknown(request, [])
   first_free_id = settings.Given<Policy>.get().first_free_id
   database.read(request, state => response_for(state, body.keep, first_free_id))
 }

@@ -12,6 +12,7 @@ import ./doubt { Doubt, is_in_doubt }
 import ./fix { Fix, Refusal }
 import ./fleet { Fleet, Host }
 import ./logins { Login }
+import ./parameters
 import ./patch { Change, Patch }
 import ./ranges { Id, Range }
 import ./reports { FileKind, max_lines }
@@ -52,6 +53,7 @@ pub data FixResponse is Json {
 }
 
 fn show(_: SignedIn<Text>, request: Request, query: FixRequest) -> FixResponse {
+  parameters.refuse_unknown(request, ["retire"])
   first_free_id = settings.Given<Policy>.get().first_free_id
   database.read(request, state => {
     refuse_typos(state, query.retire)

@@ -1324,6 +1324,7 @@ test "each route over the whole fleet refuses just the names that it doesn't tak
       reply =
         boss.call(method, "{path}?{query.join("&")}", if method == "POST" { "\{\}" } else { "" })
       match names.first_where(name => not taken.has(name)) {
+        some("") => expect reply.status() == 400 and not reply.body.contains("field")
         some(wrong) => expect reply.status() == 400 and reply.text_at("field") == wrong
         none => expect reply.status() == 200
       }
