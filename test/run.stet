@@ -3,19 +3,8 @@ import exec
 import json { Json }
 import settings
 import web
+import ./calls { Conflicts, enroll, large_reply, log_in, put, report, start }
 
-data Token is Json { token: Text }
-data HostKey is Json { key: Text }
-
-data Report is Json {
-  subuid: Text,
-  subgid: Text,
-  volumes: List<Text>,
-  uids: List<Int>,
-  gids: List<Int>,
-}
-
-data Conflicts is Json { total: Int }
 data NewFile is Json { host: Text, file: Text, text: Text }
 data Fix is Json { files: List<NewFile>, blocked: List<json.RawJson>, left_out: List<json.RawJson> }
 data Totals is Json { files: Int, changes: Int, left_out: Int }
@@ -27,47 +16,6 @@ data Kept is Json { host: Text, user: Text }
 const host_count = 200
 const user_count = 1_000
 const max_lines = 100_000
-
-fn start() -> exec.Child {
-  program = settings.program("PROGRAM") else panic("PROGRAM isn't set")
-  options = exec.Start {
-    output: :pipe,
-    error: :inherit,
-    settings: [
-      exec.EnvVar { name: "ADMIN_NAME", value: "boss" },
-      exec.EnvVar { name: "ADMIN_PASSWORD", value: "boss password" },
-    ],
-    overrides: exec.any_environment(),
-  }
-
-  :started(server) = exec.start(program, options) else panic("the server didn't start")
-  if Exec.stream(server, :output)?.next() is none { panic("the server didn't start") }
-  server
-}
-
-fn client_for(url: Url, token: Str) -> web.Client {
-  web.Client { site: web.site(url), auth: web.bearer_from_secret(copy token, url), timeout: 100s }
-}
-
-fn put(client: web.Client, path: Url, body: Str) {
-  _ = client.request(path, web.Request { method: "PUT", body: :bytes("application/json", body) })
-}
-
-fn enroll(admin: web.Client, url: Url, host: Str) -> web.Client {
-  client_for(url, admin.post_json<HostKey>("/hosts", json.object().put("name", host).finish()).key)
-}
-
-fn report(agent: web.Client, file: Str, volume: Str, ids: [Int]) {
-  put(agent, "/report", json.encode(Report {
-    subuid: file,
-    subgid: file,
-    volumes: [volume],
-    uids: ids,
-    gids: ids,
-  }))
-}
-
-const large_reply = web.Request { max_body: 256 << 20 }
 
 fn ask_for_fix(admin: web.Client, retired: [Text] = []) -> Fix {
   var path: Url = "/fix"
@@ -174,9 +122,7 @@ fn retire_from_the_longest_file(admin: web.Client, large: web.Client) {
 fn main() {
   url = settings.url("URL") else panic("URL isn't set")
   var server = start()
-  login = json.object().put("name", "boss").put("password", "boss password").finish()
-  admin =
-    client_for(url, web.Client { site: web.site(url) }.post_json<Token>("/login", login).token)
+  admin = log_in(url)
 
   // Every host has drifted for a different user, and every tenth user has a container running.
   for user in 0..user_count { put(admin, "/homes/u{user}", `{"volume":"nfs"}`) }
