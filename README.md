@@ -99,7 +99,9 @@ on disk under the old ids, and their ownership is yours to change.
 
 With 1,000 hosts of 1,000 users, a fix took 4 s and 280 MB with a line wrong in each file, and 5 s
 and 650 to 850 MB with every line wrong. A request may use 2 GiB and a minute of CPU time. That's
-enough to list 8 million conflicts, and with many more you have to filter them by host.
+enough to list or export 4 million conflicts, with hosts named like `node0000.cluster.example.edu`
+and users like `user00000`. Longer names or details take more. If you get a 507, filter by host or
+by user. A filtered list needs memory only for its own conflicts and for reading the reports.
 
 ## Locking out an administrator
 
@@ -276,6 +278,7 @@ checked that:
 **Only tested:**
 - Finding overlaps, mismatches and missing ranges, and which hosts are blamed. That's compared with
   a slow model on random fleets.
+- That a filter gives just its part of the whole list, and takes no memory for the rest.
 - That fixes pass the checks, end every conflict but malformed lines, give no range to a user who
   has none, and change nothing when they're asked for again. That a file's `changes` turn its old
   text into the new. That with one line for each user, or no containers, login ids and running

@@ -37,27 +37,22 @@ pub fn needed_by(account: Account, hosts: [Host]) -> List<Block> {
   // A user who has just one range on each host gets just one, wherever they're running.
   var slots = match_up(by_host)
   if by_host.any(own => own.size > 1) { slots = regroup_by_use(slots, hosts) }
-  shared_hosts = Frozen.of(account.hosts)
-  slots.map(pieces => block_of(account.user, shared_hosts, pieces, hosts))
+  slots.map(pieces => block_of(account, pieces, hosts))
 }
 
 // All of a retired user's ranges as one block. It's never placed, but it can be refused.
 pub fn given_up_by(account: Account, hosts: [Host]) -> Block {
   pieces = pieces_by_host(account).flat_map(own => own)
-  block_of(account.user, Frozen.of(account.hosts), pieces, hosts)
+  block_of(account, pieces, hosts)
 }
 
 // A block for each of the user's login ids. It's only placed if none of their others has the id.
 pub fn logins_of(account: Account, hosts: [Host], first_free: Id) -> List<Block> {
-  pieces = account.holdings
+  account.holdings
     .filter(holding => holding.range.count == 1 and holding.range.start < first_free)
     .map(holding => Piece { host: holding.host, range: holding.range })
-  if pieces.is_empty() { return [] }  // This saves copying the hosts.
-
-  shared_hosts = Frozen.of(account.hosts)
-  pieces
     .group_by(piece => piece.range)
-    .map((_, same) => block_of(account.user, shared_hosts, same, hosts))
+    .map((_, pieces) => block_of(account, pieces, hosts))
 }
 
 fn pieces_by_host(account: Account) -> List<List<Piece>> {
@@ -67,9 +62,14 @@ fn pieces_by_host(account: Account) -> List<List<Piece>> {
   })
 }
 
-fn block_of(user: Str, on: Frozen<List<Size>>, pieces: [Piece], hosts: [Host]) -> Block {
+fn block_of(account: Account, pieces: [Piece], hosts: [Host]) -> Block {
   held = most_common_first(pieces)
-  Block { user, hosts: on, held, pin: pin_of(pieces, held[0].range, hosts) }
+  Block {
+    user: account.user,
+    hosts: account.hosts,
+    held,
+    pin: pin_of(pieces, held[0].range, hosts),
+  }
 }
 
 // Decides which ranges on different hosts are versions of one block. A range joins the one that it

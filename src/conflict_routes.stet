@@ -4,7 +4,7 @@ import json { Json }
 import server/http { Request, Response, SignedIn }
 import server/sheets
 import server/verbs { Verbs }
-import ./conflicts { Conflict }
+import ./conflicts { Conflict, Filter }
 import ./fleet { Fleet }
 import ./parameters
 import ./reports { FileKind }
@@ -15,8 +15,6 @@ pub fn add_routes(edit router: http.Router<Text>) {
   router.read("GET /conflicts", list)
   router.read("GET /conflicts.csv", export_sheet)
 }
-
-data Filter is http.Query { user: Text? = none, host: Text? = none }
 
 type PageSize = Int where 1 <= it <= 10_000
 data Page is http.Query { offset: Size = 0, limit: PageSize = 1_000 }
@@ -88,17 +86,14 @@ fn rows_in(fleet: Fleet, file: FileKind, filter: Filter) -> List<Row> {
     if filter.keeps_all_of(host.name) { shows_bad_lines(result, host.name, file, host.file) }
   }
 
-  all = conflicts.find(fleet)
+  all = conflicts.find(fleet, filter)
   var found = List<Row>()
   spec listed = all
   for done, conflict in take all {
     invariant every it in listed[..done] {
-      if filter.admits(it) {
-        any row in found { row.file == file and row.shows(it) }
-      }
+      any row in found { row.file == file and row.shows(it) }
     }
 
-    if not filter.admits(conflict) { continue }
     Conflict { user, host, kind, line, detail } = take conflict
     found.push(Row { user, host, file, line, kind, detail })
   }
@@ -112,12 +107,4 @@ spec fn Row.shows(self, it: Conflict) -> Bool {
 
 fn Row.user_or_empty(self) -> Str {
   if @user is some(user) { user } else { "" }
-}
-
-spec fn Filter.keeps_all_of(self, host: Text) -> Bool {
-  @user is none and (@host is none or @host == host)
-}
-
-fn Filter.admits(self, conflict: Conflict) -> Bool {
-  (@user is none or @user == conflict.user) and (@host is none or @host == conflict.host)
 }

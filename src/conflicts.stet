@@ -1,5 +1,6 @@
 // Finds what's wrong with the files as they stand.
 import json { Json }
+import server/http
 import ./fleet { Account, Fleet, Host }
 import ./ranges { Range }
 import ./subid_file { BadLine, Entry, is_malformed }
@@ -10,6 +11,15 @@ pub Kind is Json
 // `user` is none for a malformed line that doesn't begin with a name, and `line` is none for a
 // range that's missing.
 pub data Conflict { user: Text?, host: Text, kind: Kind, line: Int?, detail: Text }
+
+pub data Filter { user: Text? = none, host: Text? = none }
+pub Filter is http.Query
+
+pub spec fn Filter.keeps_all_of(self, host: Text) -> Bool {
+  @user is none and (@host is none or @host == host)
+}
+
+fn Filter.admits_host(self, host: Host) -> Bool { @host is none or @host == host.name }
 
 // Each of the host's malformed lines is there, with its number and its text.
 pub spec fn lists_bad_lines(found: [Conflict], host: Host) -> Bool {
@@ -25,15 +35,44 @@ pub spec fn lists_bad_lines(found: [Conflict], host: Host) -> Bool {
   }
 }
 
-pub fn find(fleet: Fleet) -> List<Conflict> {
-  claim every host in fleet.hosts { lists_bad_lines(result, host) }
+// It filters as it goes, since a fleet may have more conflicts than fit in memory.
+pub fn find(fleet: Fleet, filter: Filter = Filter {}) -> List<Conflict> {
+  claim every host in fleet.hosts {
+    if filter.keeps_all_of(host.name) { lists_bad_lines(result, host) }
+  }
 
-  var found = fleet.hosts.flat_map(host => within_host(host))
-  for account in fleet.accounts() {
-    if account.hosts.size > 1 { found.append(between_hosts(fleet.hosts, account)) }
+  var found = List<Conflict>()
+  for done, host in fleet.hosts {
+    invariant every it in fleet.hosts[..done] {
+      if filter.keeps_all_of(it.name) { lists_bad_lines(found, it) }
+    }
+
+    if not filter.admits_host(host) { continue }
+    var own = within_host(host)
+    if filter.user is not none { own.retain(it => it.user == filter.user) }
+    found.append(own)
+  }
+
+  for account in shared_accounts(fleet, filter) {
+    found.append(between_hosts(fleet.hosts, account, filter))
   }
 
   found
+}
+
+// The filter's users, if their homes are on a volume that one of its hosts mounts.
+fn shared_accounts(fleet: Fleet, filter: Filter) -> List<Account> {
+  var volumes = Set<Text>()
+  for host in fleet.hosts {
+    if filter.admits_host(host) { volumes.add_all(host.volumes) }
+  }
+
+  fleet.accounts_where((host, user) => {
+    (filter.user is none or filter.user == user)
+      and fleet.homes.get(user) is some(volume)
+      and volumes.has(volume)
+      and host.volumes.has(volume)
+  })
 }
 
 data Numbered { line: Int, entry: Entry }
@@ -95,7 +134,7 @@ fn overlap(host: Host, own: Numbered, other: Numbered) -> Conflict {
 data Grant { host: Size, line: Int, ranges: List<Range> }
 
 // Blames the hosts that differ from the most common ranges, or every host if there's a tie.
-fn between_hosts(hosts: [Host], account: Account) -> List<Conflict> {
+fn between_hosts(hosts: [Host], account: Account, filter: Filter) -> List<Conflict> {
   grants = account.holdings.chunks_by(holding => holding.host).map(run => {
     Grant {
       host: run[0].host,
@@ -113,6 +152,7 @@ fn between_hosts(hosts: [Host], account: Account) -> List<Conflict> {
     if rank == 0 and not is_tied { continue }
     other = if rank == 0 { camps[1][0] } else { usual }
     for grant in camp {
+      if not filter.admits_host(hosts[grant.host]) { continue }
       found.push(Conflict {
         user: account.user,
         host: hosts[grant.host].name,
@@ -124,7 +164,8 @@ fn between_hosts(hosts: [Host], account: Account) -> List<Conflict> {
   }
 
   granting = Set.of(grants.map(grant => grant.host))
-  for host in account.hosts.filter(host => not granting.has(host)) {
+  for host in account.hosts {
+    if not filter.admits_host(hosts[host]) or granting.has(host) { continue }
     found.push(Conflict {
       user: account.user,
       host: hosts[host].name,

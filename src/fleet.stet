@@ -24,26 +24,34 @@ pub data Holding { host: Size, line: Int, range: Range }
 
 // A user on the hosts where their ranges have to be the same. Those are all the hosts that mount
 // their home, or else just one. `hosts` is in order, and `holdings` is in order of host.
-pub data Account { user: Text, hosts: List<Size>, holdings: List<Holding> }
+pub data Account { user: Text, hosts: Frozen<List<Size>>, holdings: List<Holding> }
 
 // Every well-formed line is in exactly one account, and every account has a line.
-pub fn Fleet.accounts(self) -> List<Account> {
+pub fn Fleet.accounts(self) -> List<Account> { @accounts_where((_, _) => true) }
+
+// Takes in a user's lines on a host only if they're wanted.
+pub fn Fleet.accounts_where(self, is_wanted: fn(Host, Str) -> Bool) -> List<Account> {
   mounters = @mounters()
   var by_home = Map<Text, Account>(), local = List<Account>()
   for index, host in @hosts {
+    alone = Frozen.of(List.filled(1, Size(index)))
     for user, holdings in take holdings_by_user(host, index) {
+      if not is_wanted(host, user) { continue }
       if @homes.get(user) is some(volume) and host.volumes.has(volume) {
         hosts = mounters.get(volume) else panic("this host mounts the volume")
         by_home
           .get_or_insert_by(user, () => Account { user, hosts, holdings: [] }).holdings
           .append(holdings)
       } else {
-        local.push(Account { user, hosts: [index], holdings })
+        local.push(Account { user, hosts: alone, holdings })
       }
     }
   }
 
-  by_home.values() + local
+  var found = List<Account>()
+  for _, account in take by_home { found.push(account) }  // `values` would copy every line.
+  found.append(local)
+  found
 }
 
 fn holdings_by_user(host: Host, index: Size) -> Map<Text, List<Holding>> {
@@ -58,14 +66,14 @@ fn holdings_by_user(host: Host, index: Size) -> Map<Text, List<Holding>> {
   found
 }
 
-// The hosts that mount each volume.
-fn Fleet.mounters(self) -> Map<Text, List<Size>> {
+// The hosts that mount each volume. All the accounts on a volume share one list.
+fn Fleet.mounters(self) -> Map<Text, Frozen<List<Size>>> {
   var found = Map<Text, List<Size>>()
   for index, host in @hosts {
     for volume in host.volumes { found.get_or_insert(volume, []).push(index) }
   }
 
-  found
+  Map.of_pairs(found.map((volume, hosts) => (volume, Frozen.of(hosts))))
 }
 
 // Labels each host, so that two have the same label if a chain of accounts links them.

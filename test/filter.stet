@@ -1,4 +1,4 @@
-// Filters the conflicts of a fleet that has far too many to list.
+// Lists as many conflicts as README.md says will fit, and filters a fleet that has far more.
 import exec
 import json
 import settings
@@ -17,16 +17,33 @@ fn expect_total(admin: web.Client, name: Literal, value: Str, total: Int) {
   if rows.count(byte => byte == '\n') != total + 1 { panic("a filtered sheet has the wrong rows") }
 }
 
+fn file_for(users: [Text]) -> Text {
+  List.filled_by(users.size, at => "{users[at]}:{100_000 + 65_536 * at}:65536\n").join("")
+}
+
+// 1,000 hosts with their full DNS names lack both lines of each of 2,000 users.
+fn list_four_million(admin: web.Client, url: Url, login: web.Client, users: [Text]) {
+  report(login, file_for(users[..2_000]), "v", [])
+  hosts = List.filled_by(1_000, host => "node{host.zero_pad(4)}.cluster.example.edu")
+  for host in hosts { report(enroll(admin, url, host), "", "v", []) }
+  if admin.get_json<Conflicts>("/conflicts").total != 4_000_000 { panic("wrong conflicts") }
+  for host in hosts {
+    _ = admin.request("/hosts/{host}", web.Request { method: "DELETE" })
+  }
+}
+
 fn main() {
   url = settings.url("URL") else panic("URL isn't set")
   server = start()
   admin = log_in(url)
 
-  // One host has every user, and 999 new ones have none.
   users = List.filled_by(user_count, user => "user{user.zero_pad(5)}")
   for user in users { put(admin, "/homes/{user}", `{"volume":"v"}`) }
-  file = List.filled_by(user_count, at => "{users[at]}:{100_000 + 65_536 * at}:65536\n").join("")
-  report(enroll(admin, url, "login"), file, "v", [])
+  login = enroll(admin, url, "login")
+  list_four_million(admin, url, login, users)
+
+  // One host has every user, and 999 new ones have none.
+  report(login, file_for(users), "v", [])
   for host in 0..999 {
     report(enroll(admin, url, "h{host.zero_pad(3)}"), "", "v", [])
   }
