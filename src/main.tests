@@ -1472,6 +1472,18 @@ test "times are compared as moments, to a fraction of a second" with scenarios {
   })
 }
 
+test "a time at either end of the calendar outlasts a restart" with scenarios {
+  time = each("0000-01-01T00:00:00+01:00", "9999-12-31T23:59:59-01:00")
+  with_server(() => {
+    boss = log_in("boss")
+    expect enroll(boss, "x").put("/report", dated_json(time)).status() == 200
+    stored = boss.get("/hosts/x")
+    if each(false, true) { kill() }
+    start([])
+    expect boss.get("/hosts/x").body == stored.body and stored.status() == 200
+  })
+}
+
 test "no wrong clock locks a host out for over ten minutes" with scenarios {
   with_dated_report((_, agent) => {
     expect agent.put("/report", dated_json("9999-12-31T23:59:59Z")).status() == 200
