@@ -1,12 +1,7 @@
 # Notes
 
 ## Open questions
-- Should `retire` take a range that's in use? The ticket takes out every range, but rule 5 and
-  SPEC.md say that a fix never takes a running container's id. So the user is blocked for now, and
-  the file is left out. Rules 4 and 11 hold a retirement back in the same way (see Retiring).
-- Should a retired user's ids be kept from others in the same fix? The ticket warns only of a later
-  one, but also gives everyone the ranges that they'd get if the lines were already gone. For now
-  that decides it, so the fix that frees the ids may hand them out too.
+None.
 
 ## What must always hold
 1. A file that's read and written back has the same lines.
