@@ -50,11 +50,13 @@ Files and reports
   the stored report arrived.
 - An agent is believed about its volumes and containers, so one bad host can block or reshape the
   fix for every host that it says it shares a home with.
-- Only the first unknown parameter is named, and one with an empty name, as in `?=1`, gets no `field`.
+- Only the first unknown parameter is named, and one with an empty name, as in `?=1`, gets no
+  `field`.
 - A host's name is in lower case. Its key outlasts the administrator who made it.
 - A session under ten minutes old isn't asked for its owner's password, so a wrong one is ignored.
-- Each administrator whom the settings add gets a higher `role` than anyone has, which a login shows.
-  Older data may have several with role 1, and of those, the later by the server's clock ranks higher.
+- Each administrator whom the settings add gets a higher `role` than anyone has, which a login
+  shows. Older data may have several with role 1, and of those, the later by the server's clock
+  ranks higher.
 
 Conflicts
 - subuid and subgid are handled apart, and don't have to match each other.
@@ -98,10 +100,10 @@ Login ids
   line of its own on each host that mounts their home.
 - Another user's range that has a login id moves if it's idle, and slides if it's in use. If it
   can't, that other user is the one who's blocked.
-- If several users have one login id on a host, all but one are blocked.
-- A user gets an entry in `blocked` for each login id that a host lacks or that someone else has too.
-  Its `running_on` has just the hosts where a container owns that id on such a line. Linked hosts
-  then get no other entries but a retirement's, since stopping containers wouldn't be enough.
+- A user gets an entry in `blocked` for each login id that a host of theirs lacks. If linked hosts
+  have no such entry, and several users have one login id on one of them, all but one get an entry.
+- Such an entry's `running_on` has just the hosts where a container owns the id on its own line.
+  Linked hosts then get no other entries but a retirement's, since no stop would be enough.
 - A user's second and later login ids count toward the 1,000,000 lines, on each host that has no
   line for just that id.
 

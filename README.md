@@ -34,7 +34,8 @@ containers own. For a run of ids within one range, its first and last are enough
 
 `collected_at` is optional, and is when the agent read all that, in the form of `reported_at` (RFC
 3339). It keeps a slow report from undoing a newer one: if it's earlier than the stored report's,
-the report gets a 409 and changes nothing. That has two limits, past which the last to arrive counts:
+the report gets a 409 and changes nothing. That has two limits, past which the last to arrive
+counts:
 - It applies only for ten minutes after the stored report arrived, so that a wrong clock can't lock
   a host out.
 - Both reports need a `collected_at`.
@@ -87,11 +88,11 @@ up.
 That rule has a limit: a malformed line protects nothing while no container owns such an id. A fix
 may then give the ids that the line was meant to grant to someone else.
 
-A line for a single id below `FIRST_FREE_ID`, such as `ann:1000:1`, names a **login id**. A fix never
-takes that id from its user on that host, unless they're retired. Nor does it give the id to them on
-another host, so where a host that mounts their home lacks it, they're blocked. Someone is also
-blocked if two users have the same login id, or another's range can't get clear of one. The `reason`
-names the id, and `GET /conflicts?user=NAME` shows the files to mend by hand.
+A line for a single id below `FIRST_FREE_ID`, such as `ann:1000:1`, names a **login id**. A fix
+never takes that id from its user on that host, unless they're retired. Nor does it give the id to
+them on another host, so where a host that mounts their home lacks it, they're blocked. Someone is
+also blocked if two users have the same login id, or another's range can't get clear of one. The
+`reason` names the id, and `GET /conflicts?user=NAME` shows the files to mend by hand.
 
 A fix is only as fresh as the reports. Before you push a file, look at its `reported_at`, and check
 that the host's copy still has the hash `replaces_sha256`. A user whose range moves still has files
@@ -105,8 +106,8 @@ by user. A filtered list needs memory only for its own conflicts and for reading
 
 ## Locking out an administrator
 
-An administrator whom the settings added can remove anyone but themselves and those whom the settings
-added later. So if the first has left, or their password is stolen, add another. **A new
+An administrator whom the settings added can remove anyone but themselves and those whom the
+settings added later. So if the first has left, or their password is stolen, add another. **A new
 `ADMIN_PASSWORD` alone does nothing,** and the old one still logs in.
 
 1. Restart with a new `ADMIN_PASSWORD`, and an `ADMIN_NAME` that no administrator has had.
@@ -267,8 +268,9 @@ checked that:
 - Each one but `POST /login` and `GET /healthz` is declared to need a session or a key. Which of
   those it takes is only tested.
 - None removes a host and leaves its report.
-- None replaces a report with one whose `collected_at` is earlier, within ten minutes of its arrival
-  by the server's clock. That the other reports are accepted is only tested.
+- None replaces a report with one whose `collected_at` is earlier, within ten minutes of the stored
+  one's `reported_at`. That `reported_at` is when it arrived, and that the other reports are
+  accepted, is only tested.
 - None adds an administrator with a name and password, or makes a key, without first calling the
   library's check of the caller's own password, which may let off only a session under ten minutes
   old. That the check gets the right caller and password, and refuses as it should, is only tested.
@@ -285,9 +287,9 @@ checked that:
   containers block a fix only if a full search finds none. That a `reason` names a login id if the
   containers alone would have fitted. These also run on random fleets.
 - That if the login ids and the ranges in use can all stay where they are, once they're joined as
-  NOTES.md says, they block nobody, and those whose hosts agree don't change. That an idle user who's
-  alone on their hosts keeps the ranges that most of them agree on, unless those have a reserved id.
-  These run on random fleets too, with several lines for a user and no file in doubt.
+  NOTES.md says, they block nobody, and those whose hosts agree don't change. That an idle user
+  who's alone on their hosts keeps the ranges that most of them agree on, unless those have a
+  reserved id. These run on random fleets too, with several lines for a user and no file in doubt.
 - That a file in doubt holds back only a fix that would change it, only on the hosts linked to it,
   and with one entry in `blocked`. That's compared, on random fleets, with the fix that they'd get
   if their malformed lines were comments.
