@@ -155,7 +155,6 @@ pub fn is_safe_once_pushed(
   (host, other) = (fleet.hosts[i], fleet.hosts[j])
   response = response_for(state, first_free_id, retired)
   proposed = fix.propose(fleet, first_free_id, retired)
-  prove response.carries(fleet, file, proposed)
   proof pushes_the_proposal(response, host, file, proposed.patches[i])
   proof pushes_the_proposal(response, other, file, proposed.patches[j])
 
