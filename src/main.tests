@@ -67,6 +67,19 @@ test "an old session needs the password to make a key" with scenarios {
   })
 }
 
+test "logging out ends just that session, and it stays ended after a restart" with scenarios {
+  with_server(() => {
+    (ended, other) = (log_in("boss"), log_in("boss"))
+    agent = enroll(ended, "x")
+    expect ended.post("/logout", "").status() == 204
+    for is_restarted in [false, true] {
+      if is_restarted { start([]) }
+      expect ended.get("/hosts").status() == 401 and other.get("/hosts").status() == 200
+      report(agent, ann_line)
+    }
+  })
+}
+
 fn admin_json(name: Str, own_password: Str? = none) -> Text {
   body = json.object().put("name", name).put("password", "{name} password")
   if own_password is some(it) { body.put("own_password", it).finish() } else { body.finish() }
@@ -163,6 +176,24 @@ test "a report that's incomplete or out of range is refused, and the last one st
     }
 
     expect boss.get("/hosts/node1").text_at("report.subuid") == "ann:1:1"
+  })
+}
+
+test "a report that isn't UTF-8 is refused, and the fix goes by the last one" with scenarios {
+  with_server(() => {
+    boss = log_in("boss")
+    agent = enroll(boss, "x")
+    report(agent, overlapping, [], [200_000])
+    stored = boss.get("/hosts/x")
+
+    in_utf8 = report_json("{overlapping}# café\n")
+    in_latin1 = in_utf8.bytes.replace("é", [u8(0xE9)])
+    expect agent.call_with_bytes("PUT", "/report", in_latin1).status() == 400
+    expect boss.get("/hosts/x").body == stored.body
+    expect files_in(boss.get("/fix")) == ["x subuid ann:215536:65536\nbo:150000:65536\n"]
+
+    // That one byte was all that was wrong.
+    expect agent.call_with_bytes("PUT", "/report", in_utf8).status() == 200
   })
 }
 
@@ -427,6 +458,41 @@ test "conflicts are listed by user and host, and can be filtered and paged" with
   })
 }
 
+test "a page has 1,000 conflicts or up to 10,000, and the sheet has them all" with scenarios {
+  with_server(() => {
+    boss = log_in("boss")
+    report(enroll(boss, "x"), "oops\n".repeat(1_001))
+    for (query, size, first_line) in [
+      ("", 1_000, 1),
+      ("?offset=1000", 1, 1_001),
+      ("?limit=10000", 1_001, 1),
+    ] {
+      page = boss.get("/conflicts{query}")
+      expect page.int_at("total") == 1_001 and page.int_at("conflicts.size") == size
+      expect page.int_at("conflicts.0.line") == first_line
+    }
+
+    rows = csv.rows(boss.get("/conflicts.csv").body.trim_prefix("\u{feff}"), ',')
+    expect rows.size == 1_002 and rows[0][0] == "user"
+    for query in ["limit=0", "limit=10001", "offset=-1"] {
+      expect boss.get("/conflicts?{query}").status() == 400
+    }
+  })
+}
+
+test "a conflict's detail names ten ranges, and counts the rest" with scenarios {
+  with_shared_home(boss => {
+    twelve = List.filled_by(12, at => "{100_000 + at * 100}:10")
+    report(enroll(boss, "a"), twelve.map(range => "ann:{range}\n").join(""), ["v"])
+    report(enroll(boss, "b"), "", ["v"])
+    found = boss.get("/conflicts")
+    expect found.int_at("total") == 1 and found.text_at("conflicts.0.host") == "b"
+    expect found.text_at("conflicts.0.kind") == "missing"
+    expect found.text_at("conflicts.0.detail")
+      == "has no range, but a has {twelve[..10].join(" and ")} and 2 more"
+  })
+}
+
 test "the sheet has each conflict, and no cell that would run as a formula" with scenarios {
   with_server(() => {
     boss = log_in("boss")
@@ -556,6 +622,15 @@ fn with_shared_home(scene: fn(TestClient)) {
 fn files_in(fix: Reply) -> List<Text> {
   List.filled_by(fix.int_at("files.size"), at => {
     ["host", "file", "text"].map(field => fix.text_at("files.{at}.{field}")).join(" ")
+  })
+}
+
+// Each blocked user, with the kind of file, the hosts that they're running on and the reason.
+fn blocked_in(fix: Reply) -> List<Text> {
+  List.filled_by(fix.int_at("blocked.size"), at => {
+    entry = "blocked.{at}"
+    who = "{fix.text_at("{entry}.user")} {fix.text_at("{entry}.file")}"
+    "{who} {fix.json_at("{entry}.running_on")} {fix.text_at("{entry}.reason")}"
   })
 }
 
@@ -1239,6 +1314,19 @@ test "a name is retired as it's spelled, even if its only range is in subgid" wi
   })
 }
 
+test "a byte-order mark is part of the first line's name, so that line isn't retired"
+    with scenarios {
+  with_shared_home(boss => {
+    report(enroll(boss, "a"), ann_line, ["v"])
+    report(enroll(boss, "b"), "\u{feff}{ann_line}", ["v"])
+    expect boss.get("/conflicts").json_at("conflicts")
+      == `[{"user":"ann","host":"b","file":"subuid","line":null,"kind":"missing","detail":"has no range, but a has 100000:65536"}]`
+
+    fix = boss.get("/fix?retire=ann")
+    expect files_in(fix) == ["a subuid "] and fix.json_at("left_out") == "[]"
+  })
+}
+
 test "a retirement is of one moment, and touches no other caller's fix" with scenarios {
   with_twin_hosts((boss, agent) => {
     (before, plain) = (boss.get("/fix?retire=bo"), boss.get("/fix"))
@@ -1381,6 +1469,43 @@ test "of two users with one login id, one is blocked" with scenarios {
     expect fix.json_at("blocked")
       == `[{"user":"ann","file":"subuid","running_on":[],"reason":"has to keep login id 1000, but so does root on x, so mend the file by hand"}]`
     expect files_in(boss.get("/fix?retire=root")) == ["x subuid {login_line}"]
+  })
+}
+
+test "of three users with one login id in subgid, two are blocked, and subuid is still fixed"
+    with scenarios {
+  with_server(() => {
+    boss = log_in("boss")
+    (subuid, subgid) = ("{ann_line}bo:100000:65536\n", "ann:1000:1\nbo:1000:1\ncy:1000:1\n")
+    sent = Report { subuid, subgid, volumes: [], uids: [], gids: [] }
+    expect enroll(boss, "x").put("/report", json.encode(sent)).status() == 200
+
+    fix = boss.get("/fix")
+    reason = "has to keep login id 1000, but so does ann on x, so mend the file by hand"
+    expect blocked_in(fix) == ["bo subgid [] {reason}", "cy subgid [] {reason}"]
+    expect fix.json_at("left_out") == `[{"host":"x","file":"subgid"}]`
+    expect files_in(fix) == ["x subuid {ann_line}{bo_line}"]
+    expect files_in(boss.get("/fix?retire=ann&retire=bo")) == ["x subuid ", "x subgid cy:1000:1\n"]
+  })
+}
+
+test "a user is blocked for each login id that a host lacks, but only once when they retire"
+    with scenarios {
+  with_shared_home(boss => {
+    a = enroll(boss, "a")
+    report(a, login_line + ann_line, ["v"])
+    report(enroll(boss, "b"), "ann:1001:1\n{ann_line}", ["v"])
+    fix = boss.get("/fix")
+    expect files_in(fix) == [] and fix.json_at("left_out") == subuid_on(["a", "b"])
+    why = "but a host that mounts their home doesn't give it to them, so mend the files by hand"
+    expect blocked_in(fix)
+      == [1000, 1001].map(id => "ann subuid [] has to keep login id {id}, {why}")
+
+    report(a, login_line + ann_line, ["v"], [1000])
+    retired = boss.get("/fix?retire=ann")
+    expect files_in(retired) == [] and retired.json_at("left_out") == subuid_on(["a", "b"])
+    expect retired.json_at("blocked")
+      == `[{"user":"ann","file":"subuid","running_on":["a"],"reason":"can't be retired while a running container owns id 1000 in their range"}]`
   })
 }
 
