@@ -443,6 +443,20 @@ test "only the lines that are added for a user's extra ranges count toward the l
     and stuck.obstacle == :too_many_lines(3)
 }
 
+// What Ann is blamed for, when one host has 1,002 login ids of hers that 1,000 give her in one
+// range.
+fn obstacles_to_many_logins(other_line: Str) -> List<Obstacle> {
+  logins = List.filled_by(1_002, id => "ann:{id}:1").join(" ")
+  hosts =
+    List.filled(1_000, host("b", "ann:0:2000")) + [host("a", "ann:0:2000 {logins} {other_line}")]
+  propose(fleet_of(hosts), 2_000).refusals.map(it => it.obstacle)
+}
+
+test "login ids count toward the limit on lines, and the first does if its user is alone" {
+  expect obstacles_to_many_logins("di:5000:10") == [:too_many_lines(1_001_000)]
+  expect obstacles_to_many_logins("") == [:too_many_lines(1_002_000)]
+}
+
 // The samples' malformed lines are all those that name a user and aren't an entry.
 fn is_garbled(line: Str) -> Bool { line.contains(":") and entries(line).is_empty() }
 
@@ -525,6 +539,32 @@ test "one retired user's line that stays can keep another's" {
     ],
     ["bo", "cy"],
   ) == ["left out", "left out", "left out"]
+}
+
+fn blocked_users(take hosts: List<Host>, retired: [Text]) -> List<Text> {
+  propose(fleet_of(hosts), 10, Set.of(retired)).refusals.map(it => it.block.user)
+}
+
+test "refusals go from placing to retiring to doubt, and those for doubt go by linked hosts" {
+  expect blocked_users(
+    [
+      host("retiring_in_doubt", "di:10:10 gone:20:10 oops", [99], []),
+      host("in_doubt", "di:10:10 moved:10:10 oops", [99], []),
+      host("retiring", "busy:10:10", [12], []),
+      host("stuck", "first:10:10 second:10:10", [12], []),
+    ],
+    ["gone", "busy"],
+  ) == ["first", "busy", "gone", "moved"]
+}
+
+test "where a retired user's line leaves a host out, a full file is named but one in doubt isn't" {
+  stuck = host("stuck", "bo:50:10 di:10:10 ed:10:10", [12])
+  in_doubt = host("in_doubt", "bo:50:10 oops", [99])
+  expect blocked_users([stuck, in_doubt], ["bo"]) == ["di"]
+
+  full = Host { ..host("full", "", volumes: ["nfs", "lab"]), file: "#\n".repeat(100_000) }
+  other = host("other", "cy:30:10", volumes: ["lab"])
+  expect blocked_users([stuck, full, other], ["bo"]) == ["di", "cy"]
 }
 
 test "a range that moves keeps clear of no host that only a retired user links it to" {
