@@ -6,15 +6,15 @@ import ./fleet { Account, Fleet, Host, link_hosts }
 import ./idle
 import ./left_out { leaves_out_fairly, less_retired }
 import ./logins { Logins }
+import ./obstacles { Refusal }
+import ./outcome { Outcome, Stuck }
 import ./patch { Patch }
-import ./pinned { Obstacle, Outcome, Stuck }
+import ./pinned
 import ./ranges { Id }
 import ./reserved { Reserved }
 import ./safety { homes_agree, mounts_home, none_overlap, none_retired, none_shrinks, protects_use }
 import ./spared { keeps_logins, spares_reserved }
 import ./subid_file { Entry, entries, other_lines }
-
-pub data Refusal { block: Block, obstacle: Obstacle }
 
 // `patches` has an item for each host. It's none if the host is left out, because a block was
 // refused on it or on a host that shared homes link it to.

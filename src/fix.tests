@@ -1,6 +1,7 @@
 // The models here go id by id, from the words of SPEC.md and NOTES.md.
 import random
 import ./conflicts
+import ./obstacles { Obstacle }
 import ./patch { Change }
 import ./ranges { Range }
 import ./samples {

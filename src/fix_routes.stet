@@ -9,9 +9,9 @@ import server/http { Request, SignedIn }
 import server/verbs { Verbs }
 import ./agents { Malformed }
 import ./doubt { Doubt, is_in_doubt }
-import ./fix { Fix, Refusal }
+import ./fix { Fix }
 import ./fleet { Fleet, Host }
-import ./logins { Login }
+import ./obstacles { Login, Refusal }
 import ./parameters
 import ./patch { Change, Patch }
 import ./ranges { Id, Range }

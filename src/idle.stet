@@ -1,7 +1,7 @@
 // Places the blocks that no running container uses, around those that are in use.
 import ./blocks { Block, Held }
 import ./logins { Logins }
-import ./pinned { Outcome, Placed, Stuck }
+import ./outcome { Outcome, Placed, Stuck }
 import ./ranges { Layout, Range, id_limit }
 import ./reserved { Reserved }
 

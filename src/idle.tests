@@ -1,4 +1,5 @@
 import ./fleet { Host }
+import ./pinned
 import ./samples { fleet_of, host }
 
 // Lists each block's range, in order of user. Ids below 10 are the system's.

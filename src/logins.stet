@@ -3,11 +3,10 @@
 //
 // Here, `all` has the blocks of some linked hosts, and those from `first` on are for login ids.
 import ./blocks { Block }
-import ./pinned { Placed, Stuck }
+import ./obstacles { Login }
+import ./outcome { Placed, Stuck }
 import ./ranges { Id, Range }
 import ./reserved { Reserved, Window }
-
-pub data Login { user: Text, host: Size, id: Id }
 
 // The login ids that a fix would have to give a user on a host where they're reserved.
 pub fn find_missing(all: [Block], first: Size, reserved: Reserved) -> List<Stuck> {

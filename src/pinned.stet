@@ -5,31 +5,11 @@
 // pass from the bottom then picks the least disruptive range that leaves the rest that room. So
 // these blocks are refused only if there's no way to place them all.
 import ./blocks { Block, Pin }
-import ./doubt { Doubt }
-import ./logins { Login, Logins }
+import ./logins { Logins }
+import ./obstacles { Neighbor, Obstacle }
+import ./outcome { Outcome, Placed, Stuck }
 import ./ranges { Range }
 import ./reserved { Reserved, Window }
-
-pub data Neighbor { user: Text, host: Size, core: Range }
-
-// Why a user can't be given a block, or can't be retired.
-pub type Obstacle =
-  | crowded_by(Neighbor)
-  | reserved_id(Int)
-  | out_of_ids
-  | file_full(host: Size)
-  | too_many_lines(own: Int)
-  | in_doubt(host: Size, doubt: Doubt)
-  | still_owned(id: Int)
-  | login_missing(id: Int)
-  | login_shared(Login)
-  | login_in_the_way(Login)
-
-// In these two, `block` is a position in the list of blocks.
-pub data Placed { block: Size, range: Range }
-pub data Stuck { block: Size, obstacle: Obstacle }
-
-pub type Outcome = placed(List<Placed>) | stuck(List<Stuck>)
 
 data Slot {
   block: Size,
