@@ -1,8 +1,9 @@
 // Plans a drain: which containers have to stop, to let a better fix through.
 import json { Json }
-import ./fix { Fix }
+import ./fix
 import ./fleet { Fleet, Host, link_hosts }
 import ./patch { Patch }
+import ./proposal { Fix }
 import ./ranges { Id, has_id }
 import ./reports { FileKind }
 import ./safety { none_overlap, stands_in_for }

@@ -1,6 +1,8 @@
 // The models here go id by id, from the words of SPEC.md and NOTES.md.
 import random
 import ./conflicts
+import ./doubt { Doubt }
+import ./fleet { Host }
 import ./obstacles { Obstacle }
 import ./patch { Change }
 import ./ranges { Range }
@@ -432,16 +434,6 @@ test "an idle copy with a mistyped count doesn't move the ranges in use" {
     host("a", "ann:100:10 {others}", [101, 111]),
     host("b", "ann:100:80 {others}"),
   ]) == [mended, mended]
-}
-
-test "only the lines that are added for a user's extra ranges count toward the limit" {
-  own = "ann:10:1 ann:11:1 bo:20:1 bo:21:1 bo:22:1 di:30:1 di:31:1"
-  hosts: List<Host> = [host("a", own), host("b", "bo:22:1"), host("c", "")]
-  all = fleet_of(hosts).accounts().flat_map(account => blocks.needed_by(account, hosts))
-  expect find_flood(all, 5) is none
-  expect find_flood(all, 4) is some(stuck)
-    and all[stuck.block].user == "bo"
-    and stuck.obstacle == :too_many_lines(3)
 }
 
 // What Ann is blamed for, when one host has 1,002 login ids of hers that 1,000 give her in one

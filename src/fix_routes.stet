@@ -9,11 +9,13 @@ import server/http { Request, SignedIn }
 import server/verbs { Verbs }
 import ./agents { Malformed }
 import ./doubt { Doubt, is_in_doubt }
-import ./fix { Fix }
+import ./fix
 import ./fleet { Fleet, Host }
 import ./obstacles { Login, Refusal }
 import ./parameters
 import ./patch { Change, Patch }
+import ./placement
+import ./proposal { Fix }
 import ./ranges { Id, Range }
 import ./reports { FileKind, max_lines }
 import ./safety { mounts_home, none_overlap, none_retired, none_shrinks, protects_use }
@@ -265,7 +267,7 @@ fn reason_for(refusal: Refusal, hosts: [Host]) -> Text {
       return "needs a line on {hosts[host].name}, whose file would then have over {limit}"
     }
     :too_many_lines(own) => {
-      (count, most) = (own.with_commas(), fix.max_extra_lines.with_commas())
+      (count, most) = (own.with_commas(), placement.max_extra_lines.with_commas())
       return "needs {count} new lines for extra ranges, but linked hosts get at most {most} in all"
     }
     :in_doubt(host, Doubt { line, id }) => {
