@@ -46,13 +46,18 @@ pub fn given_up_by(account: Account, hosts: [Host]) -> Block {
   block_of(account, pieces, hosts)
 }
 
-// A block for each of the user's login ids. It's only placed if none of their others has the id.
-pub fn logins_of(account: Account, hosts: [Host], first_free: Id) -> List<Block> {
+// One of a user's login ids. `block` is for a line with just that id, which they get unless one of
+// their other blocks has it.
+pub data LoginLine { id: Id, block: Block }
+
+pub fn LoginLine.range(self) -> Range { Range { start: @id, count: 1 } }
+
+pub fn login_lines_of(account: Account, hosts: [Host], first_free: Id) -> List<LoginLine> {
   account.holdings
     .filter(holding => holding.range.count == 1 and holding.range.start < first_free)
     .map(holding => Piece { host: holding.host, range: holding.range })
-    .group_by(piece => piece.range)
-    .map((_, pieces) => block_of(account, pieces, hosts))
+    .group_by(piece => piece.range.start)
+    .map((id, pieces) => LoginLine { id, block: block_of(account, pieces, hosts) })
 }
 
 fn pieces_by_host(account: Account) -> List<List<Piece>> {

@@ -46,7 +46,7 @@ fn keep_in_place(all: [Block], edit placed: List<Placed>, reserved: Reserved, av
     if block.pin is not none { continue }
     for held in block.held {
       if held.range.count >= block.usual_count()
-          and reserved.lets_keep(block, held)
+          and reserved.lets_keep(block, held.range)
           and avoided.taken_by(block, held.range) is none {
         bids.push(Bid { block: index, held, is_unanimous: block.is_on_every_host(held) })
       }

@@ -1,39 +1,37 @@
 // A line for a single id below the first free one names a login id, which a fix leaves with its
 // user. Their other hosts need it too, and nobody else may have it on any of them.
-//
-// Here, `all` has the blocks of some linked hosts, and those from `first` on are for login ids.
-import ./blocks { Block }
-import ./obstacles { Login }
-import ./outcome { Placed, Stuck }
+import ./blocks { Block, LoginLine }
+import ./obstacles { Login, Refusal }
+import ./outcome { Placed }
 import ./ranges { Id, Range }
 import ./reserved { Reserved, Window }
 
 // The login ids that a fix would have to give a user on a host where they're reserved.
-pub fn find_missing(all: [Block], first: Size, reserved: Reserved) -> List<Stuck> {
-  var stuck = List<Stuck>()
-  for index in first..all.size {
-    held = all[index].held[0]
-    if not reserved.lets_keep(all[index], held) {
-      stuck.push(Stuck { block: index, obstacle: :login_missing(held.range.start) })
+pub fn find_missing(lines: [LoginLine], reserved: Reserved) -> List<Refusal> {
+  var refusals = List<Refusal>()
+  for line in lines {
+    if not reserved.lets_keep(line.block, line.range()) {
+      refusals.push(Refusal { block: line.block, obstacle: :login_missing(line.id) })
     }
   }
 
-  stuck
+  refusals
 }
 
-// `run` goes up wherever the user changes, so that a search can pass over one user's ids.
-data Mark { id: Id, user: Str, block: Size, run: Int = 0 }
+// `line` is a position in `Logins.lines`. `run` goes up wherever the user changes, so that a search
+// can pass over one user's ids.
+data Mark { id: Id, user: Str, line: Size, run: Int = 0 }
 
-// The login ids that each host has to have, in order.
-pub type Logins { by_host: Map<Size, List<Mark>> = Map() }
+// The login ids of some linked hosts. `by_host` has those that each host has to have, in order.
+pub type Logins { lines: [LoginLine], by_host: Map<Size, List<Mark>> }
 
-pub fn Logins.empty() -> Logins { Logins {} }
+pub fn Logins.empty() -> Logins { Logins { lines: [], by_host: Map() } }
 
-pub fn Logins.of(all: [Block], first: Size) -> Logins {
+pub fn Logins.of(lines: [LoginLine]) -> Logins {
   var by_host = Map<Size, List<Mark>>()
-  for index in first..all.size {
-    mark = Mark { id: all[index].held[0].range.start, user: all[index].user, block: index }
-    for host in all[index].hosts { by_host.get_or_insert(host, []).push(mark) }
+  for index, line in lines {
+    mark = Mark { id: line.id, user: line.block.user, line: index }
+    for host in line.block.hosts { by_host.get_or_insert(host, []).push(mark) }
   }
 
   for _, edit marks in by_host {
@@ -43,25 +41,23 @@ pub fn Logins.of(all: [Block], first: Size) -> Logins {
     }
   }
 
-  Logins { by_host }
+  Logins { lines, by_host }
 }
 
 // Where several users have one login id on a host, it blames all but the first.
-pub fn Logins.find_shared(self) -> List<Stuck> {
-  var stuck = Map<Size, Stuck>()
+pub fn Logins.find_shared(self) -> List<Refusal> {
+  var blamed = Set<Size>(), refusals = List<Refusal>()
   for host, marks in @by_host {
     for same in marks.chunks_by(mark => mark.id) {
       for mark in same[1..] {
+        if not blamed.add(mark.line) { continue }
         other = Login { user: same[0].user, host, id: mark.id }
-        _ = stuck.get_or_insert(mark.block, Stuck {
-          block: mark.block,
-          obstacle: :login_shared(other),
-        })
+        refusals.push(Refusal { block: @lines[mark.line].block, obstacle: :login_shared(other) })
       }
     }
   }
 
-  stuck.values()
+  refusals
 }
 
 // The lowest login id from `from` on that isn't this user's.
@@ -112,27 +108,16 @@ pub fn Logins.narrow(self, take window: Window, block: Block, core: Range) -> Wi
   window
 }
 
-// Gives each login id a line of its own, unless it's in a range that's been placed. None of those
-// may have another user's.
-pub fn Logins.add_lines(
-  self,
-  all: [Block],
-  first: Size,
-  take placed: List<Placed>,
-) -> List<Placed> {
+// The positions of the lines that aren't needed, since a range that's been placed has their id.
+// None of those ranges may have another user's.
+pub fn Logins.covered_by(self, all: [Block], placed: [Placed]) -> Set<Size> {
   var covered = Set<Size>()
   for it in placed {
     marks = @by_host.get(all[it.block].hosts[0]) else continue
     from = marks.partition_point(mark => mark.id < it.range.start)
     to = marks.partition_point(mark => mark.id < it.range.end())
-    for mark in marks[from..to] { covered.add(mark.block) }
+    for mark in marks[from..to] { covered.add(mark.line) }
   }
 
-  for index in first..all.size {
-    if not covered.has(index) {
-      placed.push(Placed { block: index, range: all[index].held[0].range })
-    }
-  }
-
-  placed
+  covered
 }

@@ -1,11 +1,45 @@
 // Chooses the ranges for one set of linked hosts. Nothing here, or in the modules that place each
 // kind of block, is proved.
-import ./blocks { Block }
+import ./blocks { Block, LoginLine }
 import ./idle
 import ./logins { Logins }
+import ./obstacles { Refusal }
 import ./outcome { Outcome, Stuck }
 import ./pinned
+import ./ranges { Range }
 import ./reserved { Reserved }
+
+// A range to write on each of the block's hosts.
+pub data Grant { block: read Block, range: Range }
+
+// Either every block has a range, or none does.
+pub type Placement = granted(List<Grant>) | refused(List<Refusal>)
+
+pub fn place(all: [Block], login_lines: [LoginLine], barred: Reserved) -> Placement {
+  missing = logins.find_missing(login_lines, barred)
+  if not missing.is_empty() { return :refused(missing) }
+  if find_flood(all, login_lines, max_extra_lines) is some(flood) { return :refused([flood]) }
+
+  login_ids = Logins.of(login_lines)
+  contested = login_ids.find_shared()
+  if not contested.is_empty() { return :refused(contested) }
+
+  match place_around(all, barred, login_ids) {
+    :placed(placed) => {
+      var grants = placed.map(it => Grant { block: all[it.block], range: it.range })
+      covered = login_ids.covered_by(all, placed)
+      for index, line in login_lines {
+        if not covered.has(index) {
+          grants.push(Grant { block: line.block, range: line.range() })
+        }
+      }
+
+      :granted(grants)
+    }
+    :stuck(stuck) =>
+      :refused(stuck.map(it => Refusal { block: all[it.block], obstacle: it.obstacle }))
+  }
+}
 
 // Each of a shared user's ranges is copied to all their hosts, so one report could ask for more
 // lines than fit in memory. A user's first range doesn't count, since administrators record the
@@ -13,32 +47,20 @@ import ./reserved { Reserved }
 pub const max_extra_lines = 1_000_000
 
 // Blames the user who needs the most extra lines, if they come to over `limit` in all.
-fn find_flood(all: [Block], limit: Int) -> Stuck? {
+fn find_flood(all: [Block], login_lines: [LoginLine], limit: Int) -> Refusal? {
+  var counted = List<read Block>()
+  for block in all { counted.push(block) }
+  for line in login_lines { counted.push(line.block) }
+
   var extra = Map<Size, Int>(), first = 0  // By the position of a user's first block.
-  for index, block in all {
-    if block.user != all[first].user { first = index }
+  for index, block in counted {
+    if block.user != counted[first].user { first = index }
     if index > first { extra.get_or_insert(first, 0) += block.new_lines() }
   }
 
   if extra.values().sum() <= limit { return none }
   worst = try extra.entry_list().max_by(it => it.value)
-  Stuck { block: worst.key, obstacle: :too_many_lines(worst.value) }
-}
-
-// The blocks from `first_login` on are for login ids.
-pub fn place(all: [Block], first_login: Size, barred: Reserved) -> Outcome {
-  missing = logins.find_missing(all, first_login, barred)
-  if not missing.is_empty() { return :stuck(missing) }
-  if find_flood(all, max_extra_lines) is some(stuck) { return :stuck([stuck]) }
-
-  login_ids = Logins.of(all, first_login)
-  contested = login_ids.find_shared()
-  if not contested.is_empty() { return :stuck(contested) }
-
-  match take place_around(all[..first_login], barred, login_ids) {
-    :placed(placed) => :placed(login_ids.add_lines(all, first_login, placed))
-    :stuck(stuck) => :stuck(stuck)
-  }
+  Refusal { block: counted[worst.key], obstacle: :too_many_lines(worst.value) }
 }
 
 // It first tries without regard to the login ids, so that one is blamed only if it's in the way.

@@ -1,5 +1,5 @@
 // Plans a fix. Only the claims of `plan` are proved, and fix.stet checks the rest of its answer.
-import ./blocks { Block }
+import ./blocks { Block, LoginLine }
 import ./doubt { Doubt }
 import ./fleet { Account, Fleet, Host, link_hosts }
 import ./obstacles { Refusal }
@@ -23,30 +23,30 @@ pub fn plan(fleet: Fleet, first_free: Id, retired: Set<Text>) -> Fix {
   leaving = accounts.filter(account => retired.has(account.user))
   accounts.retain(account => not retired.has(account.user))
   labels = link_hosts(fleet.hosts.size, accounts)
-  var linked = Map<Size, List<Block>>(), login_blocks = Map<Size, List<Block>>()
+  var linked = Map<Size, List<Block>>(), login_lines = Map<Size, List<LoginLine>>()
   for account in take accounts {
     label = labels[account.hosts[0]]
     linked.get_or_insert(label, []).append(blocks.needed_by(account, fleet.hosts))
-    login_blocks.get_or_insert(label, []).append(blocks.logins_of(account, fleet.hosts, first_free))
+    login_lines.get_or_insert(label, [])
+      .append(blocks.login_lines_of(account, fleet.hosts, first_free))
   }
 
   var wanted = List.filled(fleet.hosts.size, List<Entry>())
   var refusals = List<Refusal>(), refused_labels = Set<Size>()
-  for label, edit all in linked {
-    first_login = all.size
-    all.append(login_blocks.swap_remove(label) else panic("both have every label"))
-    match placement.place(all, first_login, barred) {
-      :placed(placed) => for it in placed.sorted_by(it => it.range) {
-        block = all[it.block]
-        for host in block.hosts {
-          wanted[host].push(Entry { user: block.user, range: it.range })
+  for label, all in linked {
+    match take placement.place(
+      all,
+      login_lines.get(label) else panic("both have every label"),
+      barred,
+    ) {
+      :granted(grants) => for grant in grants.sorted_by(it => it.range) {
+        for host in grant.block.hosts {
+          wanted[host].push(Entry { user: grant.block.user, range: grant.range })
         }
       }
-      :stuck(stuck) => {
+      :refused(refused) => {
         refused_labels.add(label)
-        for it in stuck {
-          refusals.push(Refusal { block: all[it.block], obstacle: it.obstacle })
-        }
+        refusals.append(refused)
       }
     }
   }

@@ -3,7 +3,7 @@
 //   of their block gives it to them already, so one host's `ann:0:65536` can't spread.
 // - A stray is an id that a container owns outside every range on its host. It goes only to a user
 //   who has it on another host of their block, as when their line here was lost.
-import ./blocks { Block, Held }
+import ./blocks { Block }
 import ./fleet { Account, Host }
 import ./ranges { Id, Range, id_limit }
 
@@ -61,10 +61,10 @@ fn Reserved.exempt_for(self, block: Block) -> [Range] {
 }
 
 // Whether a block may take a range that some of its hosts give it now.
-pub fn Reserved.lets_keep(self, block: Block, held: Held) -> Bool {
-  if held.range.start >= @first_free { return true }
-  run = range_with(@exempt_for(block), held.range.start) else return false
-  run.end() >= min(held.range.end(), @first_free)
+pub fn Reserved.lets_keep(self, block: Block, range: Range) -> Bool {
+  if range.start >= @first_free { return true }
+  run = range_with(@exempt_for(block), range.start) else return false
+  run.end() >= min(range.end(), @first_free)
 }
 
 // The ids from `low` up to `high`, which isn't included.
