@@ -1,18 +1,18 @@
 // Places the blocks that no running container uses, around those that are in use.
 import ./blocks { Block, Held }
-import ./logins { Logins }
 import ./outcome { Outcome, Placed, Stuck }
 import ./ranges { Layout, Range, id_limit }
 import ./reserved { Reserved }
 
 // Returns a place for every block, given those of the blocks in use, in ascending order.
+// `may_keep` says whether a block may take a range that some of its hosts give it now.
 pub fn place(
   all: [Block],
   take placed: List<Placed>,
   reserved: Reserved,
-  avoided: Logins = Logins.empty(),
+  may_keep: fn(Block, Range) -> Bool,
 ) -> Outcome {
-  keep_in_place(all, edit placed, reserved, avoided)
+  keep_in_place(all, edit placed, may_keep)
   is_placed = Set.of(placed.map(it => it.block))
   if is_placed.size == all.size { return :placed(placed) }
 
@@ -40,14 +40,12 @@ data Bid { block: Size, held: Held, is_unanimous: Bool }
 
 // Gives each block a range that it already has, if one is free. The range that more hosts give goes
 // first, and among equals the one that ends sooner, which keeps the most in place.
-fn keep_in_place(all: [Block], edit placed: List<Placed>, reserved: Reserved, avoided: Logins) {
+fn keep_in_place(all: [Block], edit placed: List<Placed>, may_keep: fn(Block, Range) -> Bool) {
   var bids = List<Bid>()
   for index, block in all {
     if block.pin is not none { continue }
     for held in block.held {
-      if held.range.count >= block.usual_count()
-          and reserved.lets_keep(block, held.range)
-          and avoided.taken_by(block, held.range) is none {
+      if held.range.count >= block.usual_count() and may_keep(block, held.range) {
         bids.push(Bid { block: index, held, is_unanimous: block.is_on_every_host(held) })
       }
     }

@@ -25,8 +25,6 @@ data Mark { id: Id, user: Str, line: Size, run: Int = 0 }
 // The login ids of some linked hosts. `by_host` has those that each host has to have, in order.
 pub type Logins { lines: [LoginLine], by_host: Map<Size, List<Mark>> }
 
-pub fn Logins.empty() -> Logins { Logins { lines: [], by_host: Map() } }
-
 pub fn Logins.of(lines: [LoginLine]) -> Logins {
   var by_host = Map<Size, List<Mark>>()
   for index, line in lines {

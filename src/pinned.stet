@@ -5,11 +5,10 @@
 // pass from the bottom then picks the least disruptive range that leaves the rest that room. So
 // these blocks are refused only if there's no way to place them all.
 import ./blocks { Block, Pin }
-import ./logins { Logins }
 import ./obstacles { Neighbor, Obstacle }
 import ./outcome { Outcome, Placed, Stuck }
 import ./ranges { Range }
-import ./reserved { Reserved, Window }
+import ./reserved { Window }
 
 data Slot {
   block: Size,
@@ -20,12 +19,13 @@ data Slot {
 
 fn Slot.latest_start(self) -> Int { min(@pin.core.start, @window.high - @pin.min_count) }
 
-// Places each block that has a pin. The result is in order of the cores.
-pub fn place(all: [Block], reserved: Reserved, avoided: Logins = Logins.empty()) -> Outcome {
+// Places each block that has a pin. The result is in order of the cores. `window_of` says how far a
+// block may reach around its core.
+pub fn place(all: [Block], window_of: fn(Block, Range) -> Window) -> Outcome {
   var slots = List<Slot>()
   for index, block in all {
     pin = block.pin else continue
-    window = avoided.narrow(reserved.window(block, pin.core), block, pin.core)
+    window = window_of(block, pin.core)
     slots.push(Slot { block: index, pin, window, clear_below: window.high })
   }
 

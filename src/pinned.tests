@@ -5,7 +5,8 @@ import ./samples { fleet_of, host }
 fn outcome_in(take hosts: List<Host>) -> Text {
   accounts = fleet_of(hosts).accounts()
   all = accounts.flat_map(account => blocks.needed_by(account, hosts))
-  parts = match place(all, reserved.find(hosts, accounts, 10)) {
+  barred = reserved.find(hosts, accounts, 10)
+  parts = match place(all, (block, core) => barred.window(block, core)) {
     :placed(placed) => placed.map(it => "{all[it.block].user}:{it.range.text()}")
     :stuck(stuck) => stuck.map(it => match it.obstacle {
       :crowded_by(next) => "{all[it.block].user} crowded by {next.user} on {hosts[next.host].name}"

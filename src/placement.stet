@@ -7,7 +7,7 @@ import ./obstacles { Refusal }
 import ./outcome { Outcome, Stuck }
 import ./pinned
 import ./ranges { Range }
-import ./reserved { Reserved }
+import ./reserved { Reserved, Window }
 
 // A range to write on each of the block's hosts.
 pub data Grant { block: read Block, range: Range }
@@ -65,7 +65,12 @@ fn find_flood(all: [Block], login_lines: [LoginLine], limit: Int) -> Refusal? {
 
 // It first tries without regard to the login ids, so that one is blamed only if it's in the way.
 fn place_around(all: [Block], barred: Reserved, login_ids: Logins) -> Outcome {
-  unhindered = place_ranges(all, barred, Logins.empty())
+  unhindered = place_ranges(
+    all,
+    barred,
+    (block, core) => barred.window(block, core),
+    (block, range) => barred.lets_keep(block, range),
+  )
   :placed(placed) = unhindered else return unhindered
   takers = placed.filter_map(it => {
     taken = try login_ids.taken_by(all[it.block], it.range)
@@ -74,7 +79,12 @@ fn place_around(all: [Block], barred: Reserved, login_ids: Logins) -> Outcome {
 
   if takers.is_empty() { return unhindered }
 
-  outcome = place_ranges(all, barred, login_ids)
+  outcome = place_ranges(
+    all,
+    barred,
+    (block, core) => login_ids.narrow(barred.window(block, core), block, core),
+    (block, range) => barred.lets_keep(block, range) and login_ids.taken_by(block, range) is none,
+  )
   :stuck(stuck) = outcome else return outcome
 
   // If none of those is stuck itself, one has crowded another block by sliding.
@@ -83,9 +93,14 @@ fn place_around(all: [Block], barred: Reserved, login_ids: Logins) -> Outcome {
   :stuck(if stuck_takers.is_empty() { takers } else { stuck_takers })
 }
 
-fn place_ranges(all: [Block], barred: Reserved, avoided: Logins) -> Outcome {
-  match take pinned.place(all, barred, avoided) {
-    :placed(in_use) => idle.place(all, in_use, barred, avoided)
+fn place_ranges(
+  all: [Block],
+  barred: Reserved,
+  window_of: fn(Block, Range) -> Window,
+  may_keep: fn(Block, Range) -> Bool,
+) -> Outcome {
+  match take pinned.place(all, window_of) {
+    :placed(in_use) => idle.place(all, in_use, barred, may_keep)
     :stuck(stuck) => :stuck(stuck)
   }
 }
