@@ -63,11 +63,11 @@ data DrainResponse is Json { stop: List<Stop>, after: LaterFix, totals: Gain }
 
 fn show(_: SignedIn<Text>, request: Request, body: DrainRequest) -> DrainResponse {
   parameters.refuse_unknown(request, [])
-  first_free_id = settings.Given<Policy>.get().first_free_id
-  database.read(request, state => response_for(state, body.keep, first_free_id))
+  first_free = settings.Given<Policy>.get().first_free
+  database.read(request, state => response_for(state, body.keep, first_free))
 }
 
-fn response_for(state: State, kept: [Kept], first_free_id: Id) -> DrainResponse {
+fn response_for(state: State, kept: [Kept], first_free: Id) -> DrainResponse {
   claim if succeeds {
     every stop in result.stop {
       every it in kept { not it.covers(stop.host, stop.user) }
@@ -80,15 +80,15 @@ fn response_for(state: State, kept: [Kept], first_free_id: Id) -> DrainResponse 
         state,
         once_stopped(state.fleet(:subuid), containers_listed(result.stop), containers_kept(kept)),
         once_stopped(state.fleet(:subgid), containers_listed(result.stop), containers_kept(kept)),
-        first_free_id,
+        first_free,
       )
     )
   }
 
   refuse_typos(state, kept)
   keep = containers_kept(kept)
-  planned = drain.plan(state.fleet(:subuid), state.fleet(:subgid), keep, first_free_id)
-  after = fix_once_stopped(state, planned.stops, keep, first_free_id)
+  planned = drain.plan(state.fleet(:subuid), state.fleet(:subgid), keep, first_free)
+  after = fix_once_stopped(state, planned.stops, keep, first_free)
   totals = Gain { now: planned.now, after: after.totals() }
   DrainResponse { stop: planned.stops, after, totals }
 }
@@ -147,11 +147,11 @@ fn containers_listed(stops: [Stop]) -> Containers {
   listed
 }
 
-fn fix_once_stopped(state: State, stops: [Stop], keep: Containers, first_free_id: Id) -> LaterFix {
+fn fix_once_stopped(state: State, stops: [Stop], keep: Containers, first_free: Id) -> LaterFix {
   listed = containers_listed(stops)
   uids = once_stopped(state.fleet(:subuid), listed, keep)
   gids = once_stopped(state.fleet(:subgid), listed, keep)
-  later = fix_routes.response_from(state, uids, gids, first_free_id)
+  later = fix_routes.response_from(state, uids, gids, first_free)
 
   var files = List<FileChanges>()
   for it in take later.files {

@@ -23,7 +23,7 @@ import ./spared { keeps_logins }
 import ./state { database, State }
 import ./subid_file { entries, other_lines }
 
-pub data Policy { first_free_id: Id }
+pub data Policy { first_free: Id }
 
 pub fn add_routes(edit router: http.Router<Text>) {
   claim before http.Router.adds(_, route, _) { not route.writes }
@@ -56,10 +56,10 @@ pub data FixResponse is Json {
 
 fn show(_: SignedIn<Text>, request: Request, query: FixRequest) -> FixResponse {
   parameters.refuse_unknown(request, ["retire"])
-  first_free_id = settings.Given<Policy>.get().first_free_id
+  first_free = settings.Given<Policy>.get().first_free
   database.read(request, state => {
     refuse_typos(state, query.retire)
-    response_for(state, first_free_id, Set.of(query.retire))
+    response_for(state, first_free, Set.of(query.retire))
   })
 }
 
@@ -110,12 +110,12 @@ spec fn FixResponse.carries(self, fleet: Fleet, file: FileKind, proposed: Fix) -
     }
 }
 
-fn response_for(state: State, first_free_id: Id, retired: Set<Text>) -> FixResponse {
+fn response_for(state: State, first_free: Id, retired: Set<Text>) -> FixResponse {
   claim every file: FileKind {
-    result.carries(state.fleet(file), file, fix.propose(state.fleet(file), first_free_id, retired))
+    result.carries(state.fleet(file), file, fix.propose(state.fleet(file), first_free, retired))
   }
 
-  response_from(state, state.fleet(:subuid), state.fleet(:subgid), first_free_id, retired)
+  response_from(state, state.fleet(:subuid), state.fleet(:subgid), first_free, retired)
 }
 
 // `uids` and `gids` are the stored fleet's two kinds of file. A drain takes ids out of them first.
@@ -123,15 +123,15 @@ pub fn response_from(
   state: State,
   uids: Fleet,
   gids: Fleet,
-  first_free_id: Id,
+  first_free: Id,
   retired: Set<Text> = Set(),
 ) -> FixResponse {
   proved require uids.has_distinct_names(), gids.has_distinct_names()
-  claim result.carries(uids, :subuid, fix.propose(uids, first_free_id, retired))
-  claim result.carries(gids, :subgid, fix.propose(gids, first_free_id, retired))
+  claim result.carries(uids, :subuid, fix.propose(uids, first_free, retired))
+  claim result.carries(gids, :subgid, fix.propose(gids, first_free, retired))
 
-  subuid = part_for(state, uids, :subuid, first_free_id, retired)
-  subgid = part_for(state, gids, :subgid, first_free_id, retired)
+  subuid = part_for(state, uids, :subuid, first_free, retired)
+  subgid = part_for(state, gids, :subgid, first_free, retired)
   FixResponse {
     files: subuid.files + subgid.files,
     blocked: subuid.blocked + subgid.blocked,
@@ -145,7 +145,7 @@ pub fn response_from(
 pub fn is_safe_once_pushed(
   state: State,
   file: FileKind,
-  first_free_id: Id,
+  first_free: Id,
   retired: Set<Text>,
   i: Size,
   j: Size,
@@ -155,8 +155,8 @@ pub fn is_safe_once_pushed(
   fleet = state.fleet(file)
   if max(i, j) >= fleet.hosts.size { return proof_only(true) }
   (host, other) = (fleet.hosts[i], fleet.hosts[j])
-  response = response_for(state, first_free_id, retired)
-  proposed = fix.propose(fleet, first_free_id, retired)
+  response = response_for(state, first_free, retired)
+  proposed = fix.propose(fleet, first_free, retired)
   proof pushes_the_proposal(response, host, file, proposed.patches[i])
   proof pushes_the_proposal(response, other, file, proposed.patches[j])
 
@@ -171,7 +171,7 @@ pub fn is_safe_once_pushed(
       and protects_use(before, after, host.in_use, retired)
       and none_shrinks(before, after, host.in_use)
       and none_retired(after, retired)
-      and keeps_logins(before, after, first_free_id, retired)
+      and keeps_logins(before, after, first_free, retired)
       and keeps_other_lines
   }
 
@@ -204,14 +204,14 @@ fn part_for(
   state: State,
   fleet: Fleet,
   file: FileKind,
-  first_free_id: Id,
+  first_free: Id,
   retired: Set<Text>,
 ) -> FixResponse {
   proved require fleet.has_distinct_names()
-  claim result.carries(fleet, file, fix.propose(fleet, first_free_id, retired))
+  claim result.carries(fleet, file, fix.propose(fleet, first_free, retired))
   claim result.is_only_about(file)
 
-  proposed = fix.propose(fleet, first_free_id, retired)
+  proposed = fix.propose(fleet, first_free, retired)
   var response = FixResponse { files: [], blocked: [], left_out: [], unreported: [] }
   for index, host in fleet.hosts {
     invariant every i in 0..index { response.delivers(fleet.hosts[i], file, proposed.patches[i]) }

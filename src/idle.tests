@@ -6,10 +6,10 @@ import ./samples { fleet_of, host }
 fn outcome_in(take hosts: List<Host>) -> Text {
   accounts = fleet_of(hosts).accounts()
   all = accounts.flat_map(account => blocks.needed_by(account, hosts))
-  barred = reserved.find(hosts, accounts, 10)
-  :placed(in_use) = pinned.place(all, (block, core) => barred.window(block, core))
+  reserved = Reserved.of(hosts, accounts, 10)
+  :placed(in_use) = pinned.place(all, (block, core) => reserved.window(block, core))
     else panic("the blocks in use don't fit")
-  parts = match place(all, in_use, barred, (block, range) => barred.lets_keep(block, range)) {
+  parts = match place(all, in_use, reserved, (block, range) => reserved.lets_keep(block, range)) {
     :placed(placed) => placed.map(it => "{all[it.block].user}:{it.range.text()}")
     :stuck(stuck) => stuck.map(it => "{all[it.block].user} is stuck")
   }

@@ -65,8 +65,8 @@ fn main() {
   port = settings.port("PORT") else 8080
 
   // The default is that of SUB_UID_MIN and SUB_GID_MIN in login.defs.
-  first_free_id = settings.int("FIRST_FREE_ID", min: 0, max: id_limit - 1) else 100_000
-  policy = fix_routes.Policy { first_free_id }
+  first_free = settings.int("FIRST_FREE_ID", min: 0, max: id_limit - 1) else 100_000
+  policy = fix_routes.Policy { first_free }
   http_config = http.Config {
     max_body: 65_536,
     staff_role: accounts.staff_role,

@@ -1,12 +1,13 @@
 import ./fleet { Host }
+import ./reserved { Reserved }
 import ./samples { fleet_of, host }
 
 // Ids below 10 are the system's.
 fn outcome_in(take hosts: List<Host>) -> Text {
   accounts = fleet_of(hosts).accounts()
   all = accounts.flat_map(account => blocks.needed_by(account, hosts))
-  barred = reserved.find(hosts, accounts, 10)
-  parts = match place(all, (block, core) => barred.window(block, core)) {
+  reserved = Reserved.of(hosts, accounts, 10)
+  parts = match place(all, (block, core) => reserved.window(block, core)) {
     :placed(placed) => placed.map(it => "{all[it.block].user}:{it.range.text()}")
     :stuck(stuck) => stuck.map(it => match it.obstacle {
       :crowded_by(next) => "{all[it.block].user} crowded by {next.user} on {hosts[next.host].name}"

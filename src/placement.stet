@@ -15,8 +15,8 @@ pub data Grant { block: read Block, range: Range }
 // Either every block has a range, or none does.
 pub type Placement = granted(List<Grant>) | refused(List<Refusal>)
 
-pub fn place(all: [Block], login_lines: [LoginLine], barred: Reserved) -> Placement {
-  missing = logins.find_missing(login_lines, barred)
+pub fn place(all: [Block], login_lines: [LoginLine], reserved: Reserved) -> Placement {
+  missing = logins.find_missing(login_lines, reserved)
   if not missing.is_empty() { return :refused(missing) }
   if find_flood(all, login_lines, max_extra_lines) is some(flood) { return :refused([flood]) }
 
@@ -24,7 +24,7 @@ pub fn place(all: [Block], login_lines: [LoginLine], barred: Reserved) -> Placem
   contested = login_ids.find_shared()
   if not contested.is_empty() { return :refused(contested) }
 
-  match place_around(all, barred, login_ids) {
+  match place_around(all, reserved, login_ids) {
     :placed(placed) => {
       var grants = placed.map(it => Grant { block: all[it.block], range: it.range })
       covered = login_ids.covered_by(all, placed)
@@ -64,12 +64,12 @@ fn find_flood(all: [Block], login_lines: [LoginLine], limit: Int) -> Refusal? {
 }
 
 // It first tries without regard to the login ids, so that one is blamed only if it's in the way.
-fn place_around(all: [Block], barred: Reserved, login_ids: Logins) -> Outcome {
+fn place_around(all: [Block], reserved: Reserved, login_ids: Logins) -> Outcome {
   unhindered = place_ranges(
     all,
-    barred,
-    (block, core) => barred.window(block, core),
-    (block, range) => barred.lets_keep(block, range),
+    reserved,
+    (block, core) => reserved.window(block, core),
+    (block, range) => reserved.lets_keep(block, range),
   )
   :placed(placed) = unhindered else return unhindered
   takers = placed.filter_map(it => {
@@ -81,9 +81,9 @@ fn place_around(all: [Block], barred: Reserved, login_ids: Logins) -> Outcome {
 
   outcome = place_ranges(
     all,
-    barred,
-    (block, core) => login_ids.narrow(barred.window(block, core), block, core),
-    (block, range) => barred.lets_keep(block, range) and login_ids.taken_by(block, range) is none,
+    reserved,
+    (block, core) => login_ids.narrow(reserved.window(block, core), block, core),
+    (block, range) => reserved.lets_keep(block, range) and login_ids.taken_by(block, range) is none,
   )
   :stuck(stuck) = outcome else return outcome
 
@@ -95,12 +95,12 @@ fn place_around(all: [Block], barred: Reserved, login_ids: Logins) -> Outcome {
 
 fn place_ranges(
   all: [Block],
-  barred: Reserved,
+  reserved: Reserved,
   window_of: fn(Block, Range) -> Window,
   may_keep: fn(Block, Range) -> Bool,
 ) -> Outcome {
   match take pinned.place(all, window_of) {
-    :placed(in_use) => idle.place(all, in_use, barred, may_keep)
+    :placed(in_use) => idle.place(all, in_use, reserved, may_keep)
     :stuck(stuck) => :stuck(stuck)
   }
 }

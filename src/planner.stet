@@ -7,7 +7,7 @@ import ./patch { Patch }
 import ./placement
 import ./proposal { Fix, heeds_doubt, tells_of_change }
 import ./ranges { Id }
-import ./reserved
+import ./reserved { Reserved }
 import ./subid_file { Entry }
 
 pub fn plan(fleet: Fleet, first_free: Id, retired: Set<Text>) -> Fix {
@@ -16,10 +16,10 @@ pub fn plan(fleet: Fleet, first_free: Id, retired: Set<Text>) -> Fix {
   claim every index, host in fleet.hosts { heeds_doubt(result.patches[index], host) }
 
   var accounts = fleet.accounts()
-  barred = reserved.find(fleet.hosts, accounts, first_free)
+  reserved = Reserved.of(fleet.hosts, accounts, first_free)
 
-  // Everyone else is placed as if the retired users' lines were gone. That comes after `barred`, so
-  // that a retired user's container blocks just them, and isn't also taken for a stray.
+  // Everyone else is placed as if the retired users' lines were gone. That comes after `reserved`,
+  // so that a retired user's container blocks just them, and isn't also taken for a stray.
   leaving = accounts.filter(account => retired.has(account.user))
   accounts.retain(account => not retired.has(account.user))
   labels = link_hosts(fleet.hosts.size, accounts)
@@ -37,7 +37,7 @@ pub fn plan(fleet: Fleet, first_free: Id, retired: Set<Text>) -> Fix {
     match take placement.place(
       all,
       login_lines.get(label) else panic("both have every label"),
-      barred,
+      reserved,
     ) {
       :granted(grants) => for grant in grants.sorted_by(it => it.range) {
         for host in grant.block.hosts {

@@ -15,7 +15,7 @@ pub data Reserved {
   everywhere: Map<(Text, Size), List<Range>>,
 }
 
-pub fn find(hosts: [Host], accounts: [Account], first_free: Id) -> Reserved {
+pub fn Reserved.of(hosts: [Host], accounts: [Account], first_free: Id) -> Reserved {
   var granted = List.filled(hosts.size, List<Range>())
   var everywhere = Map<(Text, Size), List<Range>>()
   for account in accounts {

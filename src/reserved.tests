@@ -4,7 +4,8 @@ import ./samples { fleet_of, host }
 fn window_in(take hosts: List<Host>) -> (Int, Int) {
   accounts = fleet_of(hosts).accounts()
   block = blocks.needed_by(accounts[0], hosts)[0]
-  window = find(hosts, accounts, 10).window(block, block.pin?.core else panic("none is in use"))
+  window =
+    Reserved.of(hosts, accounts, 10).window(block, block.pin?.core else panic("none is in use"))
   (window.low, window.high)
 }
 
