@@ -8,16 +8,15 @@ import sha256
 import server/http { Request, SignedIn }
 import server/verbs { Verbs }
 import ./agents { Malformed }
-import ./doubt { Doubt, is_in_doubt }
+import ./doubt { is_in_doubt }
 import ./fix
 import ./fleet { Fleet, Host }
-import ./obstacles { Login, Refusal }
 import ./parameters
 import ./patch { Change, Patch }
-import ./placement
 import ./proposal { Fix }
-import ./ranges { Id, Range }
-import ./reports { FileKind, max_lines }
+import ./ranges { Id }
+import ./reasons { reason_for }
+import ./reports { FileKind }
 import ./safety { mounts_home, none_overlap, none_retired, none_shrinks, protects_use }
 import ./spared { keeps_logins }
 import ./state { database, State }
@@ -247,50 +246,4 @@ fn part_for(
   })
 
   response
-}
-
-fn reason_for(refusal: Refusal, hosts: [Host]) -> Text {
-  need = match refusal.block.pin {
-    some(pin) =>
-      "needs at least {pin.min_count} ids, including {ids_text(pin.core)} for running containers"
-    none => "needs a new range of {refusal.block.usual_count()} ids"
-  }
-
-  hindrance = match refusal.obstacle {
-    :crowded_by(next) =>
-      "on {hosts[next.host].name} that runs into {next.user}, who has to keep {ids_text(next.core)}"
-    :reserved_id(id) =>
-      "that would take in {id}, which is below FIRST_FREE_ID or is a container's outside any range"
-    :out_of_ids => "no run of unused ids is that long"
-    :file_full(host) => {
-      limit = max_lines.with_commas()
-      return "needs a line on {hosts[host].name}, whose file would then have over {limit}"
-    }
-    :too_many_lines(own) => {
-      (count, most) = (own.with_commas(), placement.max_extra_lines.with_commas())
-      return "needs {count} new lines for extra ranges, but linked hosts get at most {most} in all"
-    }
-    :in_doubt(host, Doubt { line, id }) => {
-      why = "line {line} is malformed and a container owns id {id} outside every range"
-      return "needs a change on {hosts[host].name}, where {why}, so mend the file by hand"
-    }
-    :still_owned(id) =>
-      return "can't be retired while a running container owns id {id} in their range"
-    :login_missing(id) => {
-      why = "a host that mounts their home doesn't give it to them"
-      return "has to keep login id {id}, but {why}, so mend the files by hand"
-    }
-    :login_shared(Login { user, host, id }) => {
-      why = "so does {user} on {hosts[host].name}"
-      return "has to keep login id {id}, but {why}, so mend the file by hand"
-    }
-    :login_in_the_way(Login { user, host, id }) =>
-      "there's no room without {id}, which is {user}'s login id on {hosts[host].name}"
-  }
-
-  "{need}, but {hindrance}"
-}
-
-fn ids_text(range: Range) -> Text {
-  if range.count == 1 { "id {range.start}" } else { "ids {range.start} to {range.end() - 1}" }
 }
