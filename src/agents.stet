@@ -4,16 +4,15 @@ import json { Json }
 import server/api_keys
 import server/http { Request, Response, SignedIn }
 import server/verbs { Verbs }
+import ./malformed { Malformed, malformed_in }
 import ./reports { FileKind, Report }
 import ./state { database, Received }
-import ./subid_file { is_malformed }
 
 pub fn add_routes(edit router: http.Router<Text>) {
   options = http.Options { caller_kinds: ["team_key"], max_body: 8 << 20, cpu: 2s }
   router.with(options, group => group.write("PUT /report", receive))
 }
 
-pub data Malformed is Json { file: FileKind, line: Int, text: Text, reason: Text }
 data Receipt is Json { host: Text, malformed: List<Malformed> }
 
 // The key says which host this is. A file with malformed lines is saved as it is.
@@ -40,17 +39,4 @@ fn is_superseded(report: Report, stored: Received, now: Moment) -> Bool {
     and stored.report.collected_at is some(kept)
     and sent < kept
     and (now - stored.at).abs() < ordering_window
-}
-
-pub fn malformed_in(file: FileKind, text: Str) -> List<Malformed> {
-  claim every index, line in text.parts('\n') {
-    if is_malformed(line) {
-      any it in result { it.file == file and it.line == index + 1 and it.text == line }
-    }
-  }
-
-  claim result.size == text.parts('\n').count(line => is_malformed(line))
-
-  subid_file.bad_lines(subid_file.parse(text))
-    .map(bad => Malformed { file, line: bad.number, text: bad.text, reason: bad.fault.reason })
 }

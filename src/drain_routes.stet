@@ -5,9 +5,10 @@ import settings
 import server/http { Request, SignedIn }
 import server/verbs { Verbs }
 import ./drain { Stop, Totals }
-import ./fix_routes { Blocked, FixResponse, LeftOut, Policy }
+import ./fix_response { Blocked, FixResponse, LeftOut }
 import ./parameters
 import ./patch { Change }
+import ./policy { Policy }
 import ./ranges { Id }
 import ./reports { FileKind }
 import ./state { database, State }
@@ -76,7 +77,7 @@ fn response_for(state: State, kept: [Kept], first_free: Id) -> DrainResponse {
 
   claim if succeeds {
     result.after.is_preview_of(
-      fix_routes.response_from(
+      fix_response.response_from(
         state,
         once_stopped(state.fleet(:subuid), containers_listed(result.stop), containers_kept(kept)),
         once_stopped(state.fleet(:subgid), containers_listed(result.stop), containers_kept(kept)),
@@ -151,7 +152,7 @@ fn fix_once_stopped(state: State, stops: [Stop], keep: Containers, first_free: I
   listed = containers_listed(stops)
   uids = once_stopped(state.fleet(:subuid), listed, keep)
   gids = once_stopped(state.fleet(:subgid), listed, keep)
-  later = fix_routes.response_from(state, uids, gids, first_free)
+  later = fix_response.response_from(state, uids, gids, first_free)
 
   var files = List<FileChanges>()
   for it in take later.files {

@@ -16,6 +16,7 @@ import ./drain_routes
 import ./fix_routes
 import ./homes
 import ./hosts
+import ./policy { Policy }
 import ./ranges { id_limit }
 import ./state { database }
 
@@ -66,7 +67,7 @@ fn main() {
 
   // The default is that of SUB_UID_MIN and SUB_GID_MIN in login.defs.
   first_free = settings.int("FIRST_FREE_ID", min: 0, max: id_limit - 1) else 100_000
-  policy = fix_routes.Policy { first_free }
+  policy = Policy { first_free }
   http_config = http.Config {
     max_body: 65_536,
     staff_role: accounts.staff_role,
