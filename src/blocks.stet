@@ -1,5 +1,6 @@
-// Works out what each user needs from a fix. A block is one range that a fix has to give a user,
-// the same on each of the block's hosts. Most users need one block.
+// Works out what each user needs from a fix. A block is the ranges that a user has now, on some
+// hosts, that a fix deals with as one. It gives one range in their place, the same on each of those
+// hosts, or none if the user is retired. Most users have one block.
 import ./fleet { Account, Host }
 import ./ranges { Count, Id, Range }
 

@@ -5,7 +5,8 @@ import ./reports { FileText }
 import ./subid_file { Entry, Line }
 
 // `line` is a number in the old file. A line that's added has no `line` or `from`, and one that's
-// folded into another of its user's has no `to`.
+// taken out has no `to`. That's a retired user's line, or one that its user no longer needs, as
+// when it's folded into another of theirs.
 pub data Change { user: Text, line: Int?, from: Range?, to: Range? }
 pub Change is Json { writes_null = true }
 
