@@ -122,6 +122,7 @@ data HeldBack { user: Text, doubt: Doubt }
 
 // Leaves out each host whose patch would change a file in doubt.
 fn Draft.hold_back(edit self, hosts: [Host], patches: [Patch?], needs: Needs) {
+  require @labels.size == hosts.size
   proved require patches.size == hosts.size
   proved require every index, host in hosts { tells_of_change(patches[index], host.file) }
   claim every index, host in hosts { @leaves_out(index) or heeds_doubt(patches[index], host) }
@@ -135,7 +136,14 @@ fn Draft.hold_back(edit self, hosts: [Host], patches: [Patch?], needs: Needs) {
     }
   }
 
-  for index, _ in held_back { @leave_out(index) }
+  for index, _ in held_back {
+    invariant every i, host in hosts {
+      _rest.has(i) or @leaves_out(i) or heeds_doubt(patches[i], host)
+    }
+
+    @leave_out(index)
+  }
+
   @refusals.append(refusals_for(held_back, needs))
 }
 
