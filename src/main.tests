@@ -15,17 +15,18 @@ import server/scenarios {
 import server/two_worlds
 import ./fleet { Host }
 import ./ranges { Id }
-import ./reports { Report, VolumeName }
+import ./reports { Report }
 import ./samples { any_fleet, ids_of, users }
 
 fn with_server(scene: fn()) {
   scenarios.run(main, settings: ["ADMIN_NAME=boss", "ADMIN_PASSWORD=boss password"], scene)
 }
 
-fn log_in(name: Str) -> TestClient {
-  as_user(name)
-    .with_login(anonymous().post("/login", "name={name}&password={name}+password", :form))
+fn try_login(name: Str) -> Reply {
+  anonymous().post("/login", "name={name}&password={name}+password", :form)
 }
+
+fn log_in(name: Str) -> TestClient { as_user(name).with_login(try_login(name)) }
 
 // Returns the host's agent.
 fn enroll(admin: TestClient, host: Str) -> TestClient {
@@ -33,12 +34,34 @@ fn enroll(admin: TestClient, host: Str) -> TestClient {
   as_user(host).with_header("authorization", "Bearer {key}")
 }
 
-fn report_json(subuid: Str, volumes: List<VolumeName> = [], uids: List<Id> = []) -> Text {
-  json.encode(Report { subuid, subgid: "", volumes, uids, gids: [] })
+// `collected_at` is sent as it's written, so that it can be in any form, or a wrong one.
+fn report_json(
+  subuid: Str,
+  volumes: [Text] = [],
+  uids: [Id] = [],
+  subgid: Str = "",
+  gids: [Id] = [],
+  collected_at: Str? = none,
+) -> Text {
+  body = json.object()
+    .put("subuid", subuid)
+    .put("subgid", subgid)
+    .put("volumes", volumes)
+    .put("uids", uids)
+    .put("gids", gids)
+  if collected_at is some(it) { body.put("collected_at", it).finish() } else { body.finish() }
 }
 
-fn report(agent: TestClient, subuid: Str, volumes: List<VolumeName> = [], uids: List<Id> = []) {
-  expect agent.put("/report", report_json(subuid, volumes, uids)).status() == 200
+// Sends a report that has to be accepted.
+fn report(
+  agent: TestClient,
+  subuid: Str,
+  volumes: [Text] = [],
+  uids: [Id] = [],
+  subgid: Str = "",
+  gids: [Id] = [],
+) {
+  expect agent.put("/report", report_json(subuid, volumes, uids, subgid, gids)).status() == 200
 }
 
 fn set_home(admin: TestClient, user: Str, volume: Str) {
@@ -297,10 +320,6 @@ fn restart_as(name: Str) {
   start(["ADMIN_NAME={name}", "ADMIN_PASSWORD={name} password"])
 }
 
-fn try_login(name: Str) -> Reply {
-  anonymous().post("/login", "name={name}&password={name}+password", :form)
-}
-
 // The path by which this administrator is removed.
 fn path_of(name: Str) -> Text { "/admins/{try_login(name).text_at("id")}" }
 
@@ -436,8 +455,7 @@ test "conflicts are listed by user and host, and can be filtered and paged" with
     boss = log_in("boss")
     set_home(boss, "ann", "nfs")
     report(enroll(boss, "b"), "bo:100000:10\nann:100005:10\n", ["nfs"])
-    rebuilt = Report { subuid: "", subgid: "oops\n", volumes: ["nfs"], uids: [], gids: [] }
-    expect enroll(boss, "a").put("/report", json.encode(rebuilt)).status() == 200
+    report(enroll(boss, "a"), "", ["nfs"], subgid: "oops\n")
 
     expect boss.get("/conflicts").json_at("conflicts")
       == "["
@@ -481,7 +499,7 @@ test "a page has 1,000 conflicts or up to 10,000, and the sheet has them all" wi
 }
 
 test "a conflict's detail names ten ranges, and counts the rest" with scenarios {
-  with_shared_home(boss => {
+  with_homes(["ann"], boss => {
     twelve = List.filled_by(12, at => "{100_000 + at * 100}:10")
     report(enroll(boss, "a"), twelve.map(range => "ann:{range}\n").join(""), ["v"])
     report(enroll(boss, "b"), "", ["v"])
@@ -546,15 +564,7 @@ test "containers that block a fix are named, and each file is pinned by its own 
   with_server(() => {
     boss = log_in("boss")
     both = "ann:100000:10\nbo:100005:10\n"
-    sent = Report {
-      subuid: both,
-      subgid: both,
-      volumes: [],
-      uids: [100_007, 0],
-      gids: [100_014, 100_011],
-    }
-
-    expect enroll(boss, "a").put("/report", json.encode(sent)).status() == 200
+    report(enroll(boss, "a"), both, uids: [100_007, 0], subgid: both, gids: [100_014, 100_011])
 
     fix = boss.get("/fix")
     expect fix.json_at("left_out") == `[{"host":"a","file":"subuid"}]`
@@ -609,11 +619,11 @@ test "a fix makes no file that's too long for its agent to report" with scenario
 const ann_line: Text = "ann:100000:65536\n"
 const di_line_with_cr: Text = "di:100000:65536\r\n"
 
-// Ann's home is on the volume "v". The scene is given the first administrator.
-fn with_shared_home(scene: fn(TestClient)) {
+// These users' homes are on the volume "v". The scene is given the first administrator.
+fn with_homes(names: [Str], scene: fn(TestClient)) {
   with_server(() => {
     boss = log_in("boss")
-    set_home(boss, "ann", "v")
+    for user in names { set_home(boss, user, "v") }
     scene(boss)
   })
 }
@@ -646,7 +656,7 @@ fn subuid_on(hosts: [Str]) -> Text {
 }
 
 test "a fix holds back until a file in doubt is mended" with scenarios {
-  with_shared_home(boss => {
+  with_homes(["ann"], boss => {
     (a, b) = (enroll(boss, "a"), enroll(boss, "b"))
     report(a, ann_line, ["v"])
     report(b, di_line_with_cr, ["v"], [100_999])
@@ -664,7 +674,7 @@ test "a fix holds back until a file in doubt is mended" with scenarios {
 }
 
 test "neither a malformed line nor a stray id holds a fix back by itself" with scenarios {
-  with_shared_home(boss => {
+  with_homes(["ann"], boss => {
     (a, b) = (enroll(boss, "a"), enroll(boss, "b"))
     report(a, ann_line, ["v"])
     report(b, di_line_with_cr, ["v"])
@@ -678,7 +688,7 @@ test "neither a malformed line nor a stray id holds a fix back by itself" with s
 }
 
 test "a file in doubt that needs no change holds nothing up" with scenarios {
-  with_shared_home(boss => {
+  with_homes(["ann"], boss => {
     report(enroll(boss, "a"), "", ["v"])
     report(enroll(boss, "b"), "{ann_line}di:200000:65536\r\n", ["v"], [200_999])
     report(enroll(boss, "c"), ann_line, ["v"])
@@ -689,9 +699,8 @@ test "a file in doubt that needs no change holds nothing up" with scenarios {
 
 test "a file in doubt holds up neither the other kind of file nor a host that's apart"
     with scenarios {
-  with_shared_home(boss => {
-    both = Report { subuid: ann_line, subgid: ann_line, volumes: ["v"], uids: [], gids: [] }
-    expect enroll(boss, "a").put("/report", json.encode(both)).status() == 200
+  with_homes(["ann"], boss => {
+    report(enroll(boss, "a"), ann_line, ["v"], subgid: ann_line)
     report(enroll(boss, "b"), di_line_with_cr, ["v"], [100_999])
     report(enroll(boss, "c"), "x:100000:10\ny:100000:10\n")
     fix = boss.get("/fix")
@@ -705,18 +714,17 @@ test "a subgid file is put in doubt by a stray gid, and not by a uid" with scena
     boss = log_in("boss")
     agent = enroll(boss, "b")
     subgid = "x:100000:10\ny:100000:10\noops\n"
-    by_uid = Report { subuid: "", subgid, volumes: [], uids: [0], gids: [] }
-    expect agent.put("/report", json.encode(by_uid)).status() == 200
+    report(agent, "", uids: [0], subgid: subgid)
     expect files_in(boss.get("/fix")) == ["b subgid x:100000:10\ny:100010:10\noops\n"]
 
-    expect agent.put("/report", json.encode(Report { ..by_uid, gids: [0] })).status() == 200
+    report(agent, "", uids: [0], subgid: subgid, gids: [0])
     expect boss.get("/fix").json_at("blocked")
       == "[{held_back("y", "b", 3, 0).replace("subuid", "subgid")}]"
   })
 }
 
 test "a local user isn't moved into the ids of a malformed line" with scenarios {
-  with_shared_home(boss => {
+  with_homes(["ann"], boss => {
     report(enroll(boss, "b"), "di:165536:65536\r\n{ann_line}bo:100000:65536\n", [], [165_536])
     fix = boss.get("/fix")
     expect files_in(fix) == [] and fix.json_at("left_out") == subuid_on(["b"])
@@ -725,7 +733,7 @@ test "a local user isn't moved into the ids of a malformed line" with scenarios 
 }
 
 test "a file isn't in doubt while its ranges have every id that's owned" with scenarios {
-  with_shared_home(boss => {
+  with_homes(["ann"], boss => {
     report(enroll(boss, "b"), "{ann_line}bo:150000:65536\noops\n", [], [100_999])
     expect files_in(boss.get("/fix")) == ["b subuid {ann_line}bo:215536:65536\noops\n"]
   })
@@ -733,7 +741,7 @@ test "a file isn't in doubt while its ranges have every id that's owned" with sc
 
 test "each linked file in doubt is named, with its first malformed line and its lowest stray id"
     with scenarios {
-  with_shared_home(boss => {
+  with_homes(["ann"], boss => {
     report(enroll(boss, "a"), ann_line, ["v"])
     report(enroll(boss, "b"), "# note\noops\ndi:1\n", ["v"], [500_007, 500_003])
     report(enroll(boss, "c"), "oops\n", ["v"], [700_000])
@@ -745,7 +753,7 @@ test "each linked file in doubt is named, with its first malformed line and its 
 }
 
 test "a full file's block is enough, before or after a file in doubt" with scenarios {
-  with_shared_home(boss => {
+  with_homes(["ann"], boss => {
     report(enroll(boss, "a"), ann_line, ["v"])
     report(enroll(boss, "c"), di_line_with_cr, ["v"], [100_999])
     report(enroll(boss, each("b", "d")), "#\n".repeat(100_000), ["v"])
@@ -762,9 +770,7 @@ test "a new file names the report that it was made from, and the file that it re
     (a, b) = (enroll(boss, "a"), enroll(boss, "b"))
     report(a, "")
     wait(1h)
-    subgid = "ann:100000:10\nbo:100000:10\n"
-    sent = Report { subuid: "ann:100000:10\n", subgid, volumes: [], uids: [], gids: [] }
-    expect b.put("/report", json.encode(sent)).status() == 200
+    report(b, "ann:100000:10\n", subgid: "ann:100000:10\nbo:100000:10\n")
     wait(1h)
 
     fix = boss.get("/fix")
@@ -788,17 +794,9 @@ test "new ranges start at FIRST_FREE_ID" with scenarios {
 const usual_file: Text = "ann:100000:65536\nbo:165536:65536\ncy:231072:65536\ndi:296608:65536\n"
 const rebuilt_file: Text = "di:100000:65536\ncy:165536:65536\nbo:231072:65536\nann:296608:65536\n"
 
-// The homes of Ann, Bo, Cy and Di are on the volume "v".
-fn with_four_homes(scene: fn(TestClient)) {
-  with_shared_home(boss => {
-    for user in ["bo", "cy", "di"] { set_home(boss, user, "v") }
-    scene(boss)
-  })
-}
-
 // Host c was rebuilt, and Di has a container on it. The scene is also given a, b and c's agents.
 fn with_rebuilt_fleet(scene: fn(TestClient, [TestClient])) {
-  with_four_homes(boss => {
+  with_homes(["ann", "bo", "cy", "di"], boss => {
     agents = ["a", "b", "c"].map(name => enroll(boss, name))
     for agent in agents[..2] { report(agent, usual_file, ["v"]) }
     report(agents[2], rebuilt_file, ["v"], [100_999])
@@ -893,18 +891,10 @@ test "nobody stops on a host that's apart, if the fix there would be no smaller"
 
 test "a user is listed once, by subuid if a range there is in the way" with scenarios {
   with_rebuilt_fleet((boss, agents) => {
-    usual = Report { subuid: usual_file, subgid: usual_file, volumes: ["v"], uids: [], gids: [] }
-    rebuilt = Report {
-      subuid: rebuilt_file,
-      subgid: rebuilt_file,
-      volumes: ["v"],
-      uids: [100_999, 100_500],
-      gids: [100_000, 165_543],
-    }
-
-    for index, sent in [usual, usual, rebuilt] {
-      expect agents[index].put("/report", json.encode(sent)).status() == 200
-    }
+    for agent in agents[..2] { report(agent, usual_file, ["v"], subgid: usual_file) }
+    report(agents[2], rebuilt_file, ["v"], [100_999, 100_500], subgid: rebuilt_file, gids: [
+      100_000, 165_543,
+    ])
 
     plan = drain(boss)
     expect stops_in(plan) == ["c cy subgid 165543", "c di subuid 100500"]
@@ -913,7 +903,7 @@ test "a user is listed once, by subuid if a range there is in the way" with scen
 }
 
 test "a user whose range only has to grow goes on running" with scenarios {
-  with_four_homes(boss => {
+  with_homes(["ann", "bo", "cy", "di"], boss => {
     for name in ["a", "b", "c"] { report(enroll(boss, name), ann_line, ["v"]) }
     report(enroll(boss, "d"), "ann:100000:1000\nzed:101000:1000\n", ["v"], [100_999, 101_500])
     plan = drain(boss)
@@ -952,7 +942,7 @@ test "an entry keeps just the containers that it names" with scenarios {
 }
 
 test "an id in two users' ranges is freed by stopping one, unless either is kept" with scenarios {
-  with_four_homes(boss => {
+  with_homes(["ann", "bo", "cy", "di"], boss => {
     report(enroll(boss, "x"), "{ann_line}bo:150000:65536\n", [], [150_999])
     plan = drain(boss)
     expect stops_in(plan) == ["x bo subuid 150999"] and totals_in(plan) == "0 0 1 then 1 1 0"
@@ -969,8 +959,7 @@ test "an id in two users' ranges is freed by stopping one, unless either is kept
 test "a stop for subuid's sake doesn't free a gid in a kept user's range" with scenarios {
   with_rebuilt_fleet((boss, agents) => {
     subgid = "di:100000:10\nzed:100005:10\n"
-    sent = Report { subuid: rebuilt_file, subgid, volumes: ["v"], uids: [100_999], gids: [100_007] }
-    expect agents[2].put("/report", json.encode(sent)).status() == 200
+    report(agents[2], rebuilt_file, ["v"], [100_999], subgid: subgid, gids: [100_007])
     expect drain(boss).json_at("after.blocked") == "[]"
 
     plan = drain_keeping(boss, `{"user":"zed"}`)
@@ -1028,15 +1017,14 @@ fn owned_after(on: Host, stopped: [Text], kept: [Text]) -> List<Id> {
 }
 
 fn report_both(agent: TestClient, uids: Host, gids: Host, stopped: [Text], kept: [Text]) {
-  sent = Report {
-    subuid: uids.file,
+  report(
+    agent,
+    uids.file,
+    uids.volumes.keys(),
+    owned_after(uids, stopped, kept),
     subgid: gids.file,
-    volumes: uids.volumes.map(volume => VolumeName(volume)),
-    uids: owned_after(uids, stopped, kept),
     gids: owned_after(gids, stopped, kept),
-  }
-
-  expect agent.put("/report", json.encode(sent)).status() == 200
+  )
 }
 
 // A fix's files as a drain gives them.
@@ -1112,30 +1100,11 @@ const bo_line: Text = "bo:165536:65536\n"
 const cy_line: Text = "cy:231072:65536\n"
 const three_lines: Text = ann_line + bo_line + cy_line
 
-// The homes of Ann, Bo and Cy are on the volume "v".
-fn with_three_homes(scene: fn(TestClient)) {
-  with_shared_home(boss => {
-    for user in ["bo", "cy"] { set_home(boss, user, "v") }
-    scene(boss)
-  })
-}
-
-const both_files = Report {
-  subuid: three_lines,
-  subgid: three_lines,
-  volumes: ["v"],
-  uids: [],
-  gids: [],
-}
-
 // Hosts a and b mount v, and have all three users in both files. The scene is also given a's agent.
 fn with_twin_hosts(scene: fn(TestClient, TestClient)) {
-  with_three_homes(boss => {
+  with_homes(["ann", "bo", "cy"], boss => {
     agents = ["a", "b"].map(name => enroll(boss, name))
-    for agent in agents {
-      expect agent.put("/report", json.encode(both_files)).status() == 200
-    }
-
+    for agent in agents { report(agent, three_lines, ["v"], subgid: three_lines) }
     scene(boss, agents[0])
   })
 }
@@ -1183,7 +1152,7 @@ test "several users retire at once, and one who's named twice counts once" with 
 
 test "a user with no recorded home loses each line, and nothing that only has their name in it"
     with scenarios {
-  with_three_homes(boss => {
+  with_homes(["ann", "bo", "cy"], boss => {
     (remark, dina) = ("# di leaves in June\n", "dina:200000:1000\n")
     report(enroll(boss, "x"), "{remark}di:100000:1000\n{dina}di:300000:1000\n")
     report(enroll(boss, "y"), dina)
@@ -1195,7 +1164,7 @@ test "a user with no recorded home loses each line, and nothing that only has th
 }
 
 test "nobody moves for overlapping a retired user" with scenarios {
-  with_three_homes(boss => {
+  with_homes(["ann", "bo", "cy"], boss => {
     report(enroll(boss, "x"), "{ann_line}bo:150000:65536\n")
     expect files_in(boss.get("/fix")) == ["x subuid {ann_line}bo:215536:65536\n"]
     fix = boss.get("/fix?retire=ann")
@@ -1205,7 +1174,7 @@ test "nobody moves for overlapping a retired user" with scenarios {
 }
 
 test "a host that lacks a retired user isn't given them" with scenarios {
-  with_three_homes(boss => {
+  with_homes(["ann", "bo", "cy"], boss => {
     report(enroll(boss, "a"), three_lines, ["v"])
     report(enroll(boss, "b"), ann_line, ["v"])
     fix = boss.get("/fix?retire=bo")
@@ -1217,7 +1186,7 @@ test "a host that lacks a retired user isn't given them" with scenarios {
 }
 
 test "a change below a retired line has its number in the reported file" with scenarios {
-  with_three_homes(boss => {
+  with_homes(["ann", "bo", "cy"], boss => {
     report(enroll(boss, "x"), "{three_lines}di:231072:65536\n")
     fix = boss.get("/fix?retire=bo")
     expect files_in(fix) == ["x subuid {ann_line}{cy_line}di:296608:65536\n"]
@@ -1229,7 +1198,7 @@ test "a change below a retired line has its number in the reported file" with sc
 
 test "a file that's left out keeps a retired user, and a host that's apart loses them"
     with scenarios {
-  with_three_homes(boss => {
+  with_homes(["ann", "bo", "cy"], boss => {
     report(enroll(boss, "x"), "{ann_line}cy:150000:65536\nbo:300000:65536\n", [], [150_999])
     report(enroll(boss, "y"), "bo:100000:65536\n")
     fix = boss.get("/fix?retire=bo")
@@ -1270,21 +1239,20 @@ test "a fix says which retire has a typo, and only an administrator may ask" wit
 test "a retired user is blocked until their container stops, in just that kind of file"
     with scenarios {
   with_twin_hosts((boss, agent) => {
-    busy = Report { ..both_files, uids: [170_000, 165_541] }
-    expect agent.put("/report", json.encode(busy)).status() == 200
+    report(agent, three_lines, ["v"], [170_000, 165_541], subgid: three_lines)
     fix = boss.get("/fix?retire=bo&retire=cy")
     expect fix.json_at("blocked")
       == `[{"user":"bo","file":"subuid","running_on":["a"],"reason":"can't be retired while a running container owns id 165541 in their range"}]`
     expect fix.json_at("left_out") == subuid_on(["a", "b"])
     expect files_in(fix) == on_twin_hosts(ann_line)[2..]
 
-    expect agent.put("/report", json.encode(both_files)).status() == 200
+    report(agent, three_lines, ["v"], subgid: three_lines)
     expect files_in(boss.get("/fix?retire=bo&retire=cy")) == on_twin_hosts(ann_line)
   })
 }
 
 test "an owned id that may be a retired user's blocks them, and nobody else" with scenarios {
-  with_three_homes(boss => {
+  with_homes(["ann", "bo", "cy"], boss => {
     report(enroll(boss, "x"), "{ann_line}bo:150000:65536\n", [], [150_999])
     fix = boss.get("/fix?retire=bo")
     expect fix.int_at("blocked.size") == 1 and fix.text_at("blocked.0.user") == "bo"
@@ -1293,7 +1261,7 @@ test "an owned id that may be a retired user's blocks them, and nobody else" wit
 }
 
 test "a retired user's line isn't taken out of a file in doubt" with scenarios {
-  with_three_homes(boss => {
+  with_homes(["ann", "bo", "cy"], boss => {
     report(enroll(boss, "a"), bo_line, ["v"])
     report(enroll(boss, "b"), "{bo_line}oops\n", ["v"], [900_000])
     fix = boss.get("/fix?retire=bo")
@@ -1306,8 +1274,7 @@ test "a name is retired as it's spelled, even if its only range is in subgid" wi
   with_server(() => {
     boss = log_in("boss")
     subgid = "a+b&c/é:100000:10\nbo:200000:10\nbo:oops\nBo:300000:10"
-    sent = Report { subuid: "", subgid, volumes: [], uids: [], gids: [] }
-    expect enroll(boss, "x").put("/report", json.encode(sent)).status() == 200
+    report(enroll(boss, "x"), "", subgid: subgid)
     fix = boss.get("/fix?retire=a%2Bb%26c%2F%C3%A9&retire=bo")
     expect files_in(fix) == ["x subgid bo:oops\nBo:300000:10"]
     expect fix.text_at("files.0.malformed.0.text") == "bo:oops"
@@ -1316,7 +1283,7 @@ test "a name is retired as it's spelled, even if its only range is in subgid" wi
 
 test "a byte-order mark is part of the first line's name, so that line isn't retired"
     with scenarios {
-  with_shared_home(boss => {
+  with_homes(["ann"], boss => {
     report(enroll(boss, "a"), ann_line, ["v"])
     report(enroll(boss, "b"), "\u{feff}{ann_line}", ["v"])
     expect boss.get("/conflicts").json_at("conflicts")
@@ -1335,7 +1302,7 @@ test "a retirement is of one moment, and touches no other caller's fix" with sce
       () => tasks.all(
         () => boss.get("/fix?retire=bo"),
         () => boss.get("/fix"),
-        () => agent.put("/report", json.encode(Report { ..both_files, gids: [165_541] })),
+        () => report(agent, three_lines, ["v"], subgid: three_lines, gids: [165_541]),
       ),
     )
     after = boss.get("/fix?retire=bo")
@@ -1346,7 +1313,7 @@ test "a retirement is of one moment, and touches no other caller's fix" with sce
 
 // Bo's line is on host a, and not on b.
 fn with_bo_missing(scene: fn(TestClient)) {
-  with_three_homes(boss => {
+  with_homes(["ann", "bo", "cy"], boss => {
     report(enroll(boss, "a"), bo_line, ["v"])
     report(enroll(boss, "b"), "", ["v"])
     scene(boss)
@@ -1424,7 +1391,7 @@ const login_line: Text = "ann:1000:1\n"
 
 // Hosts a and b map Ann's own id, and c's file is empty. The scene is also given their agents.
 fn with_new_host(scene: fn(TestClient, [TestClient])) {
-  with_shared_home(boss => {
+  with_homes(["ann"], boss => {
     agents = ["a", "b", "c"].map(name => enroll(boss, name))
     for agent in agents[..2] { report(agent, login_line + ann_line, ["v"]) }
     report(agents[2], "", ["v"])
@@ -1477,8 +1444,7 @@ test "of three users with one login id in subgid, two are blocked, and subuid is
   with_server(() => {
     boss = log_in("boss")
     (subuid, subgid) = ("{ann_line}bo:100000:65536\n", "ann:1000:1\nbo:1000:1\ncy:1000:1\n")
-    sent = Report { subuid, subgid, volumes: [], uids: [], gids: [] }
-    expect enroll(boss, "x").put("/report", json.encode(sent)).status() == 200
+    report(enroll(boss, "x"), subuid, subgid: subgid)
 
     fix = boss.get("/fix")
     reason = "has to keep login id 1000, but so does ann on x, so mend the file by hand"
@@ -1491,7 +1457,7 @@ test "of three users with one login id in subgid, two are blocked, and subuid is
 
 test "a user is blocked for each login id that a host lacks, but only once when they retire"
     with scenarios {
-  with_shared_home(boss => {
+  with_homes(["ann"], boss => {
     a = enroll(boss, "a")
     report(a, login_line + ann_line, ["v"])
     report(enroll(boss, "b"), "ann:1001:1\n{ann_line}", ["v"])
@@ -1533,9 +1499,8 @@ const earlier = "2027-01-07T12:00:00Z"
 const later = "2027-01-07T12:00:05Z"
 
 // A report of Ann's and Bo's overlapping ranges.
-fn dated_json(collected_at: Str?, uids: List<Id> = []) -> Text {
-  body = report_json(overlapping, [], uids)
-  "\{\"collected_at\":{json.quote(collected_at else return body)},{body[1..]}"
+fn dated_json(collected_at: Str?, uids: [Id] = []) -> Text {
+  report_json(overlapping, uids: uids, collected_at: collected_at)
 }
 
 // Host x has just reported Bo's container, at the later time. The scene is also given its agent.
@@ -1710,10 +1675,7 @@ test "neither an agent nor a stranger can tell what another host reported, or wh
 // All administrators share the fleet, so a "customer" here is one of them with a host.
 fn set_up_customer(name: Str) -> Customer {
   boss = log_in("boss")
-  _ = boss.post(
-    "/admins",
-    json.object().put("name", name).put("password", "{name} password").finish(),
-  )
+  _ = boss.post("/admins", admin_json(name))
   change = json.object().put("password", "{name} password").put("new_password", "{name} password")
   _ = log_in(name).post("/password", change.finish())
   admin = log_in(name)
