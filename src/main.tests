@@ -17,55 +17,13 @@ import ./fleet { Host }
 import ./ranges { Id }
 import ./reports { Report }
 import ./samples { any_fleet, ids_of, users }
-
-fn with_server(scene: fn()) {
-  scenarios.run(main, settings: ["ADMIN_NAME=boss", "ADMIN_PASSWORD=boss password"], scene)
+import ./scenes/lines { ann_line, bo_line, cy_line, overlapping }
+import ./scenes/replies {
+  blocked_in, changes_in, files_in, held_back, size_of, stops_in, subuid_on, totals_in,
 }
-
-fn try_login(name: Str) -> Reply {
-  anonymous().post("/login", "name={name}&password={name}+password", :form)
-}
-
-fn log_in(name: Str) -> TestClient { as_user(name).with_login(try_login(name)) }
-
-// Returns the host's agent.
-fn enroll(admin: TestClient, host: Str) -> TestClient {
-  key = admin.post("/hosts", json.object().put("name", host).finish()).text_at("key")
-  as_user(host).with_header("authorization", "Bearer {key}")
-}
-
-// `collected_at` is sent as it's written, so that it can be in any form, or a wrong one.
-fn report_json(
-  subuid: Str,
-  volumes: [Text] = [],
-  uids: [Id] = [],
-  subgid: Str = "",
-  gids: [Id] = [],
-  collected_at: Str? = none,
-) -> Text {
-  body = json.object()
-    .put("subuid", subuid)
-    .put("subgid", subgid)
-    .put("volumes", volumes)
-    .put("uids", uids)
-    .put("gids", gids)
-  if collected_at is some(it) { body.put("collected_at", it).finish() } else { body.finish() }
-}
-
-// Sends a report that has to be accepted.
-fn report(
-  agent: TestClient,
-  subuid: Str,
-  volumes: [Text] = [],
-  uids: [Id] = [],
-  subgid: Str = "",
-  gids: [Id] = [],
-) {
-  expect agent.put("/report", report_json(subuid, volumes, uids, subgid, gids)).status() == 200
-}
-
-fn set_home(admin: TestClient, user: Str, volume: Str) {
-  expect admin.put("/homes/{user}", json.object().put("volume", volume).finish()).status() == 200
+import ./scenes/steps {
+  admin_json, drain, enroll, log_in, report, report_json, set_home, try_login, with_homes,
+  with_server,
 }
 
 test "an administrator enrolls a host once, and it outlasts a crash" with scenarios {
@@ -101,11 +59,6 @@ test "logging out ends just that session, and it stays ended after a restart" wi
       report(agent, ann_line)
     }
   })
-}
-
-fn admin_json(name: Str, own_password: Str? = none) -> Text {
-  body = json.object().put("name", name).put("password", "{name} password")
-  if own_password is some(it) { body.put("own_password", it).finish() } else { body.finish() }
 }
 
 test "an old session needs its own password to add an administrator" with scenarios {
@@ -616,44 +569,7 @@ test "a fix makes no file that's too long for its agent to report" with scenario
   })
 }
 
-const ann_line: Text = "ann:100000:65536\n"
 const di_line_with_cr: Text = "di:100000:65536\r\n"
-
-// These users' homes are on the volume "v". The scene is given the first administrator.
-fn with_homes(names: [Str], scene: fn(TestClient)) {
-  with_server(() => {
-    boss = log_in("boss")
-    for user in names { set_home(boss, user, "v") }
-    scene(boss)
-  })
-}
-
-// Each new file's host, kind and text.
-fn files_in(fix: Reply) -> List<Text> {
-  List.filled_by(fix.int_at("files.size"), at => {
-    ["host", "file", "text"].map(field => fix.text_at("files.{at}.{field}")).join(" ")
-  })
-}
-
-// Each blocked user, with the kind of file, the hosts that they're running on and the reason.
-fn blocked_in(fix: Reply) -> List<Text> {
-  List.filled_by(fix.int_at("blocked.size"), at => {
-    entry = "blocked.{at}"
-    who = "{fix.text_at("{entry}.user")} {fix.text_at("{entry}.file")}"
-    "{who} {fix.json_at("{entry}.running_on")} {fix.text_at("{entry}.reason")}"
-  })
-}
-
-// The entry in `blocked` for an idle user whose subuid file is in doubt.
-fn held_back(user: Str, host: Str, line: Int, id: Id) -> Text {
-  reason = "needs a change on {host}, where line {line} is malformed and a container owns id {id} "
-    + "outside every range, so mend the file by hand"
-  "\{\"user\":\"{user}\",\"file\":\"subuid\",\"running_on\":[],\"reason\":\"{reason}\"\}"
-}
-
-fn subuid_on(hosts: [Str]) -> Text {
-  "[" + hosts.map(host => "\{\"host\":\"{host}\",\"file\":\"subuid\"\}").join(",") + "]"
-}
 
 test "a fix holds back until a file in doubt is mended" with scenarios {
   with_homes(["ann"], boss => {
@@ -804,40 +720,8 @@ fn with_rebuilt_fleet(scene: fn(TestClient, [TestClient])) {
   })
 }
 
-fn drain(admin: TestClient) -> Reply { admin.post("/drain", "\{\}") }
-
 fn drain_keeping(admin: TestClient, entries: Str) -> Reply {
   admin.post("/drain", "\{\"keep\":[{entries}]\}")
-}
-
-// Each stop's host, user, file and id.
-fn stops_in(plan: Reply) -> List<Text> {
-  List.filled_by(plan.int_at("stop.size"), at => {
-    ["host", "user", "file", "id"].map(field => plan.text_at("stop.{at}.{field}")).join(" ")
-  })
-}
-
-// The files, changes and left-out files now, and then after.
-fn totals_in(plan: Reply) -> Text {
-  ["now", "after"]
-    .map(when => {
-      ["files", "changes", "left_out"].map(it => plan.text_at("totals.{when}.{it}")).join(" ")
-    })
-    .join(" then ")
-}
-
-// Each file in `after`, with the range that each of its changes gives.
-fn changes_in(plan: Reply) -> List<Text> {
-  List.filled_by(plan.int_at("after.files.size"), at => {
-    file = "after.files.{at}"
-    lines = List.filled_by(plan.int_at("{file}.changes.size"), change => {
-      ["user", "to.start", "to.count"]
-        .map(it => plan.text_at("{file}.changes.{change}.{it}"))
-        .join(":")
-    })
-
-    "{plan.text_at("{file}.host")} {plan.text_at("{file}.file")} {lines.join(" ")}"
-  })
 }
 
 test "a drain names the container to stop, and the fix is then the one that it promised"
@@ -1076,11 +960,6 @@ test "once just what's listed has stopped, the fix is the one that was promised"
   })
 }
 
-fn size_of(fix: Reply) -> Text {
-  changes = List.filled_by(fix.int_at("files.size"), at => fix.int_at("files.{at}.changes.size"))
-  "{changes.size} {changes.sum()} {fix.int_at("left_out.size")}"
-}
-
 test "a drain that's asked for as a host reports is all of one moment" with scenarios {
   with_rebuilt_fleet((boss, agents) => {
     before = drain(boss)
@@ -1096,8 +975,6 @@ test "a drain that's asked for as a host reports is all of one moment" with scen
   })
 }
 
-const bo_line: Text = "bo:165536:65536\n"
-const cy_line: Text = "cy:231072:65536\n"
 const three_lines: Text = ann_line + bo_line + cy_line
 
 // Hosts a and b mount v, and have all three users in both files. The scene is also given a's agent.
@@ -1494,7 +1371,6 @@ test "a longer range below FIRST_FREE_ID still moves for a new host" with scenar
   })
 }
 
-const overlapping: Text = "ann:100000:65536\nbo:150000:65536\n"
 const earlier = "2027-01-07T12:00:00Z"
 const later = "2027-01-07T12:00:05Z"
 
