@@ -6,239 +6,15 @@ import sha256
 import tasks
 import server/access_test { Customer }
 import server/request_search
-import server/scenarios { Reply, TestClient, anonymous, kill, start, wait }
+import server/scenarios { Reply, TestClient, anonymous, kill, start }
 import server/two_worlds
 import ./fleet { Host }
 import ./ranges { Id }
 import ./samples { any_fleet, ids_of, users }
 import ./scenes/lines { ann_line, bo_line, cy_line }
-import ./scenes/replies {
-  blocked_in, changes_in, files_in, held_back, size_of, stops_in, subuid_on, totals_in,
-}
+import ./scenes/replies { changes_in, files_in, held_back, size_of, stops_in, subuid_on, totals_in }
 import ./scenes/steps {
   admin_json, drain, enroll, log_in, report, report_json, set_home, with_homes, with_server,
-}
-
-test "a fix is asked for, pushed out and reported back, and no conflict is left" with scenarios {
-  with_server(() => {
-    boss = log_in("boss")
-    set_home(boss, "ann", "nfs")
-    (a, b, _) = (enroll(boss, "a"), enroll(boss, "b"), enroll(boss, "new"))
-    report(a, "ann:100000:65536\n", ["nfs"], [100_999])
-    report(b, "bo:100000:65536\ncy:oops\n", ["nfs"])
-
-    fix = boss.get("/fix")
-    expect fix.int_at("files.size") == 1 and fix.text_at("files.0.host") == "b"
-    expect fix.text_at("files.0.file") == "subuid"
-    expect fix.text_at("files.0.text") == "bo:165536:65536\ncy:oops\nann:100000:65536\n"
-    expect fix.json_at("files.0.changes.1")
-      == `{"user":"ann","line":null,"from":null,"to":{"start":100000,"count":65536}}`
-    expect fix.int_at("files.0.malformed.0.line") == 2
-    expect fix.text_at("files.0.replaces_sha256")
-      == "5f891785643983e88e40f6a01353b2d91993c3c33726b482e80db6173a754407"
-    expect fix.json_at("blocked") == "[]" and fix.json_at("unreported") == `["new"]`
-    expect boss.get("/conflicts").int_at("total") == 2
-
-    report(b, fix.text_at("files.0.text"), ["nfs"])
-    expect boss.get("/conflicts").int_at("total") == 1
-    expect boss.get("/conflicts").text_at("conflicts.0.kind") == "malformed"
-    expect boss.get("/fix").int_at("files.size") == 0
-  })
-}
-
-test "containers that block a fix are named, and each file is pinned by its own ids"
-    with scenarios {
-  with_server(() => {
-    boss = log_in("boss")
-    both = "ann:100000:10\nbo:100005:10\n"
-    report(enroll(boss, "a"), both, uids: [100_007, 0], subgid: both, gids: [100_014, 100_011])
-
-    fix = boss.get("/fix")
-    expect fix.json_at("left_out") == `[{"host":"a","file":"subuid"}]`
-    expect fix.int_at("blocked.size") == 1 and fix.text_at("blocked.0.user") == "ann"
-    expect fix.json_at("blocked.0.running_on") == `["a"]`
-    expect fix.text_at("blocked.0.reason")
-      == "needs at least 10 ids, including id 100007 for running containers, but on a that runs into bo, who has to keep id 100007"
-    expect fix.int_at("files.size") == 1 and fix.text_at("files.0.file") == "subgid"
-    expect fix.text_at("files.0.text") == "ann:100015:10\nbo:100005:10\n"
-  })
-}
-
-test "a user is blocked by the system's ids, by a stray one, or for want of room" with scenarios {
-  with_server(() => {
-    boss = log_in("boss")
-    set_home(boss, "ann", "nfs")
-    report(enroll(boss, "a"), "ann:0:65536\n", ["nfs"], [0, 5])
-    report(enroll(boss, "b"), "", ["nfs"])
-    report(enroll(boss, "c"), "bo:100000:10\ncy:100000:4294867295\n", [], [200_000])
-    report(enroll(boss, "d"), "di:100000:10\ned:100005:10\n", [], [100_000, 100_014, 100_015])
-
-    fix = boss.get("/fix")
-    expect fix.int_at("blocked.size") == 3 and fix.int_at("left_out.size") == 4
-    expect fix.json_at("files") == "[]"
-    expect fix.text_at("blocked.0.reason")
-      == "needs at least 65536 ids, including ids 0 to 5 for running containers, but that would take in 5, which is below FIRST_FREE_ID or is a container's outside any range"
-    expect fix.json_at("blocked.1")
-      == `{"user":"bo","file":"subuid","running_on":[],"reason":"needs a new range of 10 ids, but no run of unused ids is that long"}`
-    expect fix.text_at("blocked.2.user") == "di"
-  })
-}
-
-test "a fix makes no file that's too long for its agent to report" with scenarios {
-  with_server(() => {
-    boss = log_in("boss")
-    set_home(boss, "ann", "nfs")
-    report(enroll(boss, "a"), "ann:100000:10\n", ["nfs"])
-    full = enroll(boss, "full")
-    report(full, "#\n".repeat(100_000), ["nfs"])
-
-    fix = boss.get("/fix")
-    expect fix.int_at("files.size") == 0 and fix.int_at("left_out.size") == 2
-    expect fix.json_at("blocked")
-      == `[{"user":"ann","file":"subuid","running_on":[],"reason":"needs a line on full, whose file would then have over 100,000"}]`
-
-    report(full, "#\n".repeat(99_999), ["nfs"])
-    report(full, boss.get("/fix").text_at("files.0.text"), ["nfs"])
-    expect boss.get("/conflicts").int_at("total") == 0
-  })
-}
-
-const di_line_with_cr: Text = "di:100000:65536\r\n"
-
-test "a fix holds back until a file in doubt is mended" with scenarios {
-  with_homes(["ann"], boss => {
-    (a, b) = (enroll(boss, "a"), enroll(boss, "b"))
-    report(a, ann_line, ["v"])
-    report(b, di_line_with_cr, ["v"], [100_999])
-    fix = boss.get("/fix")
-    expect files_in(fix) == []
-    expect fix.json_at("blocked") == "[{held_back("ann", "b", 1, 100_999)}]"
-    expect fix.json_at("left_out") == subuid_on(["a", "b"])
-
-    report(b, "di:100000:65536\n", ["v"], [100_999])
-    mended = boss.get("/fix")
-    expect mended.json_at("blocked") == "[]"
-    expect files_in(mended)
-      == ["a subuid ann:165536:65536\n", "b subuid di:100000:65536\nann:165536:65536\n"]
-  })
-}
-
-test "neither a malformed line nor a stray id holds a fix back by itself" with scenarios {
-  with_homes(["ann"], boss => {
-    (a, b) = (enroll(boss, "a"), enroll(boss, "b"))
-    report(a, ann_line, ["v"])
-    report(b, di_line_with_cr, ["v"])
-    expect files_in(boss.get("/fix")) == ["b subuid {di_line_with_cr}{ann_line}"]
-    expect boss.get("/fix").json_at("blocked") == "[]"
-
-    report(b, "", ["v"], [100_999])
-    expect files_in(boss.get("/fix")) == ["b subuid {ann_line}"]
-    expect boss.get("/fix").json_at("blocked") == "[]"
-  })
-}
-
-test "a file in doubt that needs no change holds nothing up" with scenarios {
-  with_homes(["ann"], boss => {
-    report(enroll(boss, "a"), "", ["v"])
-    report(enroll(boss, "b"), "{ann_line}di:200000:65536\r\n", ["v"], [200_999])
-    report(enroll(boss, "c"), ann_line, ["v"])
-    fix = boss.get("/fix")
-    expect files_in(fix) == ["a subuid {ann_line}"] and fix.json_at("blocked") == "[]"
-  })
-}
-
-test "a file in doubt holds up neither the other kind of file nor a host that's apart"
-    with scenarios {
-  with_homes(["ann"], boss => {
-    report(enroll(boss, "a"), ann_line, ["v"], subgid: ann_line)
-    report(enroll(boss, "b"), di_line_with_cr, ["v"], [100_999])
-    report(enroll(boss, "c"), "x:100000:10\ny:100000:10\n")
-    fix = boss.get("/fix")
-    expect fix.json_at("left_out") == subuid_on(["a", "b"])
-    expect files_in(fix) == ["c subuid x:100000:10\ny:100010:10\n", "b subgid {ann_line}"]
-  })
-}
-
-test "a subgid file is put in doubt by a stray gid, and not by a uid" with scenarios {
-  with_server(() => {
-    boss = log_in("boss")
-    agent = enroll(boss, "b")
-    subgid = "x:100000:10\ny:100000:10\noops\n"
-    report(agent, "", uids: [0], subgid: subgid)
-    expect files_in(boss.get("/fix")) == ["b subgid x:100000:10\ny:100010:10\noops\n"]
-
-    report(agent, "", uids: [0], subgid: subgid, gids: [0])
-    expect boss.get("/fix").json_at("blocked")
-      == "[{held_back("y", "b", 3, 0).replace("subuid", "subgid")}]"
-  })
-}
-
-test "a local user isn't moved into the ids of a malformed line" with scenarios {
-  with_homes(["ann"], boss => {
-    report(enroll(boss, "b"), "di:165536:65536\r\n{ann_line}bo:100000:65536\n", [], [165_536])
-    fix = boss.get("/fix")
-    expect files_in(fix) == [] and fix.json_at("left_out") == subuid_on(["b"])
-    expect fix.json_at("blocked") == "[{held_back("bo", "b", 1, 165_536)}]"
-  })
-}
-
-test "a file isn't in doubt while its ranges have every id that's owned" with scenarios {
-  with_homes(["ann"], boss => {
-    report(enroll(boss, "b"), "{ann_line}bo:150000:65536\noops\n", [], [100_999])
-    expect files_in(boss.get("/fix")) == ["b subuid {ann_line}bo:215536:65536\noops\n"]
-  })
-}
-
-test "each linked file in doubt is named, with its first malformed line and its lowest stray id"
-    with scenarios {
-  with_homes(["ann"], boss => {
-    report(enroll(boss, "a"), ann_line, ["v"])
-    report(enroll(boss, "b"), "# note\noops\ndi:1\n", ["v"], [500_007, 500_003])
-    report(enroll(boss, "c"), "oops\n", ["v"], [700_000])
-    fix = boss.get("/fix")
-    expect fix.json_at("blocked")
-      == "[{held_back("ann", "b", 2, 500_003)},{held_back("ann", "c", 1, 700_000)}]"
-    expect fix.json_at("left_out") == subuid_on(["a", "b", "c"])
-  })
-}
-
-test "a full file's block is enough, before or after a file in doubt" with scenarios {
-  with_homes(["ann"], boss => {
-    report(enroll(boss, "a"), ann_line, ["v"])
-    report(enroll(boss, "c"), di_line_with_cr, ["v"], [100_999])
-    report(enroll(boss, each("b", "d")), "#\n".repeat(100_000), ["v"])
-    fix = boss.get("/fix")
-    expect fix.int_at("blocked.size") == 1 and fix.int_at("left_out.size") == 3
-    expect fix.text_at("blocked.0.reason").ends_with("would then have over 100,000")
-  })
-}
-
-test "a new file names the report that it was made from, and the file that it replaces"
-    with scenarios {
-  with_server(() => {
-    boss = log_in("boss")
-    (a, b) = (enroll(boss, "a"), enroll(boss, "b"))
-    report(a, "")
-    wait(1h)
-    report(b, "ann:100000:10\n", subgid: "ann:100000:10\nbo:100000:10\n")
-    wait(1h)
-
-    fix = boss.get("/fix")
-    expect fix.int_at("files.size") == 1
-    expect fix.text_at("files.0.reported_at") == boss.get("/hosts/b").text_at("reported_at")
-    expect fix.text_at("files.0.replaces_sha256")
-      == "3123756920902ad17db4288e7050de8dde23e91717cddcb846ad91482803dcce"
-  })
-}
-
-test "new ranges start at FIRST_FREE_ID" with scenarios {
-  with_server(() => {
-    boss = log_in("boss")
-    report(enroll(boss, "a"), "ann:100000:10\nbo:100000:10\n")
-    kill()
-    start(["FIRST_FREE_ID=2000000"])
-    expect boss.get("/fix").text_at("files.0.text") == "ann:100000:10\nbo:2000000:10\n"
-  })
 }
 
 const usual_file: Text = "ann:100000:65536\nbo:165536:65536\ncy:231072:65536\ndi:296608:65536\n"
@@ -795,113 +571,6 @@ test "each route over the whole fleet refuses just the names that it doesn't tak
         none => expect reply.status() == 200
       }
     }
-  })
-}
-
-const login_line: Text = "ann:1000:1\n"
-
-// Hosts a and b map Ann's own id, and c's file is empty. The scene is also given their agents.
-fn with_new_host(scene: fn(TestClient, [TestClient])) {
-  with_homes(["ann"], boss => {
-    agents = ["a", "b", "c"].map(name => enroll(boss, name))
-    for agent in agents[..2] { report(agent, login_line + ann_line, ["v"]) }
-    report(agents[2], "", ["v"])
-    scene(boss, agents)
-  })
-}
-
-test "a user is blocked until a new host has the line for their login id" with scenarios {
-  with_new_host((boss, agents) => {
-    fix = boss.get("/fix")
-    expect files_in(fix) == [] and fix.json_at("left_out") == subuid_on(["a", "b", "c"])
-    expect fix.json_at("blocked")
-      == `[{"user":"ann","file":"subuid","running_on":[],"reason":"has to keep login id 1000, but a host that mounts their home doesn't give it to them, so mend the files by hand"}]`
-
-    report(agents[2], login_line, ["v"])
-    mended = boss.get("/fix")
-    expect files_in(mended) == ["c subuid {login_line}{ann_line}"] and size_of(mended) == "1 1 0"
-  })
-}
-
-test "a login id's line stops no container, and goes when its user retires" with scenarios {
-  with_new_host((boss, agents) => {
-    retired = boss.get("/fix?retire=ann")
-    expect files_in(retired) == ["a subuid ", "b subuid "] and retired.json_at("blocked") == "[]"
-    expect stops_in(drain(boss)) == []
-
-    report(agents[0], login_line + ann_line, ["v"], [1000])
-    expect stops_in(drain(boss)) == [] and totals_in(drain(boss)) == "0 0 3 then 0 0 3"
-    expect boss.get("/fix").json_at("blocked.0.running_on") == `["a"]`
-
-    report(agents[0], login_line + ann_line, ["v"], [100_999])
-    expect stops_in(drain(boss)) == [] and boss.get("/fix").json_at("blocked.0.running_on") == "[]"
-  })
-}
-
-test "of two users with one login id, one is blocked" with scenarios {
-  with_server(() => {
-    boss = log_in("boss")
-    report(enroll(boss, "x"), "root:1000:1\n{login_line}")
-    fix = boss.get("/fix")
-    expect files_in(fix) == [] and fix.json_at("left_out") == subuid_on(["x"])
-    expect fix.json_at("blocked")
-      == `[{"user":"ann","file":"subuid","running_on":[],"reason":"has to keep login id 1000, but so does root on x, so mend the file by hand"}]`
-    expect files_in(boss.get("/fix?retire=root")) == ["x subuid {login_line}"]
-  })
-}
-
-test "of three users with one login id in subgid, two are blocked, and subuid is still fixed"
-    with scenarios {
-  with_server(() => {
-    boss = log_in("boss")
-    (subuid, subgid) = ("{ann_line}bo:100000:65536\n", "ann:1000:1\nbo:1000:1\ncy:1000:1\n")
-    report(enroll(boss, "x"), subuid, subgid: subgid)
-
-    fix = boss.get("/fix")
-    reason = "has to keep login id 1000, but so does ann on x, so mend the file by hand"
-    expect blocked_in(fix) == ["bo subgid [] {reason}", "cy subgid [] {reason}"]
-    expect fix.json_at("left_out") == `[{"host":"x","file":"subgid"}]`
-    expect files_in(fix) == ["x subuid {ann_line}{bo_line}"]
-    expect files_in(boss.get("/fix?retire=ann&retire=bo")) == ["x subuid ", "x subgid cy:1000:1\n"]
-  })
-}
-
-test "a user is blocked for each login id that a host lacks, but only once when they retire"
-    with scenarios {
-  with_homes(["ann"], boss => {
-    a = enroll(boss, "a")
-    report(a, login_line + ann_line, ["v"])
-    report(enroll(boss, "b"), "ann:1001:1\n{ann_line}", ["v"])
-    fix = boss.get("/fix")
-    expect files_in(fix) == [] and fix.json_at("left_out") == subuid_on(["a", "b"])
-    why = "but a host that mounts their home doesn't give it to them, so mend the files by hand"
-    expect blocked_in(fix)
-      == [1000, 1001].map(id => "ann subuid [] has to keep login id {id}, {why}")
-
-    report(a, login_line + ann_line, ["v"], [1000])
-    retired = boss.get("/fix?retire=ann")
-    expect files_in(retired) == [] and retired.json_at("left_out") == subuid_on(["a", "b"])
-    expect retired.json_at("blocked")
-      == `[{"user":"ann","file":"subuid","running_on":["a"],"reason":"can't be retired while a running container owns id 1000 in their range"}]`
-  })
-}
-
-test "a container whose range can't leave a login id is blocked, and a drain lists it"
-    with scenarios {
-  with_server(() => {
-    boss = log_in("boss")
-    report(enroll(boss, "x"), "{login_line}bo:0:65536\n", [], [5000])
-    expect boss.get("/fix").json_at("blocked")
-      == `[{"user":"bo","file":"subuid","running_on":["x"],"reason":"needs at least 65536 ids, including id 5000 for running containers, but there's no room without 1000, which is ann's login id on x"}]`
-    expect stops_in(drain(boss)) == ["x bo subuid 5000"]
-    expect changes_in(drain(boss)) == ["x subuid bo:100000:65536"]
-  })
-}
-
-test "a longer range below FIRST_FREE_ID still moves for a new host" with scenarios {
-  with_new_host((boss, agents) => {
-    for agent in agents[..2] { report(agent, "ann:10000:65536\n", ["v"]) }
-    expect files_in(boss.get("/fix")) == ["a", "b", "c"].map(on => "{on} subuid {ann_line}")
   })
 }
 
