@@ -43,7 +43,7 @@ test "a fix ends every conflict, harms no container, and is stable" (seed: u64) 
   expect_good_fix(crowded_fleet(edit rng), Id(each(0, 10, 25)))
 }
 
-test "so does one for users with several lines, at either end of the ids" (seed: u64) {
+test "a fix is safe and stable for users with several lines, at either end of the ids" (seed: u64) {
   var rng = random.new(seed)
   lowest = each(0, ranges.id_limit - 120)
   expect_good_fix(ragged_fleet(edit rng, lowest), Id(lowest + rng.below(3) * 20))
@@ -54,7 +54,7 @@ fn logins_of(file: Str, user: Str, first_free: Int) -> List<Int> {
   ids_of(file, user).filter(id => id < first_free and lines_of(file).has("{user}:{id}:1")).keys()
 }
 
-test "so does one where many lines are for a login id" (seed: u64) {
+test "a fix is safe and stable where many lines are for a login id" (seed: u64) {
   var rng = random.new(seed)
   for _ in 0..10 {
     expect_good_fix(login_fleet(edit rng), Id([10, 20, 50][rng.below(3)]))
@@ -202,12 +202,14 @@ test "with one line for each user, a fix is refused only if a full search finds 
   expect_refusal_only_if_needed(with_first_lines(crowded_fleet(edit rng)), Id(each(10, 25, 70)))
 }
 
-test "so is one with many login ids, or with several lines and no containers" (seed: u64) {
+test "with many login ids, a fix is refused only if a full search finds none" (seed: u64) {
   var rng = random.new(seed)
   for _ in 0..10 {
     var fleet = login_fleet(edit rng)
     first_free = Id([10, 20, 50][rng.below(3)])
     expect_refusal_only_if_needed(with_first_lines(fleet), first_free)
+
+    // With no containers, the search covers users with several lines too.
     for edit on in fleet.hosts { on.in_use = [] }
     expect_refusal_only_if_needed(fleet, first_free)
   }
@@ -391,7 +393,9 @@ test "nobody is blocked if the ranges in use and the login ids can stay where th
   }
 }
 
-test "if those in use can all stay, one changes only if its user's ranges differ" (seed: u64) {
+test "if the ranges in use can all stay, one changes only if its user's hosts disagree" (
+  seed: u64,
+) {
   var rng = random.new(seed)
   for _ in 0..10 {
     fleet = if rng.below(2) == 0 { crowded_fleet(edit rng) } else { packed_fleet(edit rng) }
@@ -523,7 +527,7 @@ test "a retired user's line that has to stay leaves out the others that mount th
   expect files_after([host("a", own, [12]), other], ["bo"]) == ["left out", ""]
 }
 
-test "one retired user's line that stays can keep another's" {
+test "a retired user's line that has to stay can make another retired user's stay too" {
   expect files_after(
     [
       host("far", "cy:30:10", volumes: ["lab"]),

@@ -67,7 +67,7 @@ test "malformed lines and remarks stay" {
   expect not allows("oops #note", [], each("oops", "#note", "oops! #note"))
 }
 
-test "so do blank lines, though the last line may gain a break" {
+test "blank lines stay, though the last line may gain a break" {
   current = Host { ..host("a", ""), file: "\noops" }
   expect is_safe_on_host(current, each("\noops", "\noops\n"), [], [])
   expect not is_safe_on_host(current, each("oops", "oops\n", "\noops\n\n"), [], [])
