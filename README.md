@@ -1,12 +1,109 @@
 # Fleet Subordinate File Reconciler
 
-An HTTP service that collects each host's subuid and subgid files, shows their conflicts by user and
-host, and proposes fixed files for an administrator to push out. It never changes a host itself.
+Rootless containers need a range of subordinate ids for each user, which every host lists in its
+subuid and subgid files. Across a fleet those files drift: a host is rebuilt, a line is edited by
+hand, or two users' ranges overlap. This HTTP service collects the files from an agent on each host,
+shows administrators the conflicts, and proposes fixed files for them to push out. It never changes
+a host itself.
 
-## Running it
+A fix ends the overlaps, gives a user the same ranges on every host that mounts their home, and
+takes no id from a running container. Where it can't do all that, it says who is **blocked** and
+why. [The last section](#whats-proved-and-whats-tested) says how much of this is proved.
 
-    stet build
-    ADMIN_NAME=boss ADMIN_PASSWORD='a long password' tmp/main
+## From starting the server to a fix
+
+Run these commands in one shell, from the project's folder. They need `curl` and `jq`.
+
+**1. Start the server, and log in.** This example keeps its data in a new temporary folder.
+
+```sh
+stet build
+DATA=$(mktemp -d) ADMIN_NAME=boss ADMIN_PASSWORD='a long password' tmp/main >server.log 2>&1 &
+url=http://127.0.0.1:8080
+token=$(curl -s --retry 5 --retry-connrefused $url/login \
+  --json '{"name": "boss", "password": "a long password"}' | jq -r .token)
+admin() { curl -s -H "Authorization: Bearer $token" "$@"; }
+```
+
+**2. Record Ann's and Bo's homes, and enroll three hosts.** A user with no recorded home is local to
+each host. Enrolling a host gives the key for its agent, which is shown only once.
+
+```sh
+admin -X PUT $url/homes/ann --json '{"volume": "filer:/home"}' | jq -c .
+admin -X PUT $url/homes/bo --json '{"volume": "filer:/home"}' | jq -c .
+key1=$(admin $url/hosts --json '{"name": "node1"}' | jq -r .key)
+key2=$(admin $url/hosts --json '{"name": "node2"}' | jq -r .key)
+key3=$(admin $url/hosts --json '{"name": "node3"}' | jq -r .key)
+```
+```text
+{"user":"ann","volume":"filer:/home"}
+{"user":"bo","volume":"filer:/home"}
+```
+
+**3. Report as each host's agent would.** An agent sends both files, the shared volumes that the
+host mounts, and the host ids that running containers own. Here node3 was rebuilt with the two
+ranges swapped, and Ann has a container on node1.
+
+```sh
+report() {  # It takes a key, a subuid file, and the uids that containers own.
+  curl -s -H "Authorization: Bearer $1" -X PUT $url/report --json '{
+    "subuid": "'"$2"'", "subgid": "", "volumes": ["filer:/home"], "uids": ['"$3"'], "gids": []
+  }' | jq -c .
+}
+usual='ann:100000:65536\nbo:165536:65536\n'
+swapped='bo:100000:65536\nann:165536:65536\n'
+report $key1 "$usual" 100999
+report $key2 "$usual"
+report $key3 "$swapped"
+```
+```text
+{"host":"node1","malformed":[]}
+{"host":"node2","malformed":[]}
+{"host":"node3","malformed":[]}
+```
+
+**4. Look at the conflicts.** `/conflicts.csv` gives the same list as a sheet.
+
+```sh
+admin $url/conflicts | jq -c '.conflicts[]'
+```
+```text
+{"user":"ann","host":"node3","file":"subuid","line":2,"kind":"mismatch","detail":"has 165536:65536, but node1 has 100000:65536"}
+{"user":"bo","host":"node3","file":"subuid","line":1,"kind":"mismatch","detail":"has 100000:65536, but node1 has 165536:65536"}
+```
+
+**5. Ask for a fix.** It has a new subuid file for node3, and nobody is blocked.
+
+```sh
+admin $url/fix | jq -c '(.files[] | {host, file, text}, .changes[]), del(.files)'
+```
+```text
+{"host":"node3","file":"subuid","text":"bo:165536:65536\nann:100000:65536\n"}
+{"user":"bo","line":1,"from":{"start":100000,"count":65536},"to":{"start":165536,"count":65536}}
+{"user":"ann","line":2,"from":{"start":165536,"count":65536},"to":{"start":100000,"count":65536}}
+{"blocked":[],"left_out":[],"unreported":[]}
+```
+
+**6. Push it out.** That part is yours. A user whose range moves still has files on disk under the
+old ids, so first change their ownership. Then check that the host's file still has the hash in the
+fix's `replaces_sha256`, and replace it with `text`. Once the agent reports the new file, the
+conflicts are gone.
+
+```sh
+report $key3 'bo:165536:65536\nann:100000:65536\n'
+admin $url/conflicts | jq -c .
+```
+```text
+{"host":"node3","malformed":[]}
+{"total":0,"conflicts":[]}
+```
+
+The examples of retiring and draining below go on from here. When you've finished, `kill $!` stops
+the server.
+
+## Settings and routes
+
+The server reads its settings from environment variables.
 
 | Setting | Meaning | Default |
 |-|-|-|
@@ -16,37 +113,8 @@ host, and proposes fixed files for an administrator to push out. It never change
 | `DATA` | The folder for its data | data |
 | `FIRST_FREE_ID` | The lowest id that a fix hands out. Keep it above your login ids | 100000 |
 
-Log in, say where Ann's home is, and enroll a host. The last reply has that host's key, which is
-shown only once.
-
-    curl 127.0.0.1:8080/login --json '{"name": "boss", "password": "a long password"}'
-    admin="Authorization: Bearer TOKEN"
-    curl -H "$admin" -X PUT 127.0.0.1:8080/homes/ann --json '{"volume": "filer:/home"}'
-    curl -H "$admin" 127.0.0.1:8080/hosts --json '{"name": "node1"}'
-
-The host's agent sends both files, the shared volumes that it mounts, and the host ids that running
-containers own. For a run of ids within one range, its first and last are enough.
-
-    curl -H "Authorization: Bearer KEY" -X PUT 127.0.0.1:8080/report --json '{
-      "subuid": "ann:100000:65536\nbo:150000:65536\n", "subgid": "ann:100000\n",
-      "volumes": ["filer:/home"], "uids": [100999], "gids": [],
-      "collected_at": "2027-01-07T12:00:05Z"}'
-
-`collected_at` is optional, and is when the agent read all that, in the form of `reported_at` (RFC
-3339). It keeps a slow report from undoing a newer one: if it's earlier than the stored report's,
-the report gets a 409 and changes nothing. That has two limits, past which the last to arrive
-counts:
-- It applies only for ten minutes after the stored report arrived, so that a wrong clock can't lock
-  a host out.
-- Both reports need a `collected_at`.
-
-Then look at the conflicts, and ask for a fix. Here it moves Bo, since Ann has a container running.
-
-    curl -H "$admin" 127.0.0.1:8080/conflicts
-    curl -H "$admin" '127.0.0.1:8080/conflicts.csv?host=node1'
-    curl -H "$admin" 127.0.0.1:8080/fix
-
-## Routes
+An agent's key works only for `PUT /report`. Every other route but `POST /login` and `GET /healthz`
+needs an administrator's session.
 
 | Route | What it does |
 |-|-|
@@ -66,8 +134,21 @@ Then look at the conflicts, and ask for a fix. Here it moves Bo, since Ann has a
 `/conflicts`, `/conflicts.csv`, `/fix` and `/drain` give a 400 for a parameter that they don't take,
 with its name as the `field`.
 
+## Reports
+
+For a run of owned ids within one range, an agent need only send the first and the last.
+
+A report may have a `collected_at`, which is when the agent read the host, as in
+`2027-01-07T12:00:05Z` (RFC 3339). It keeps a slow report from undoing a newer one: if it's earlier
+than the stored report's, the report gets a 409 and changes nothing. That needs both reports to have
+one, and applies only for ten minutes after the stored report arrived, so that a wrong clock can't
+lock a host out. Otherwise the last report to arrive counts.
+
+## Conflicts and fixes
+
 A conflict is a `malformed` line, an `overlap` on one host, or a `mismatch` or a `missing` range
-among the hosts that mount a user's home. A fix has four lists:
+among the hosts that mount a user's home. The subuid and subgid files are handled apart, and don't
+have to match each other. A fix has four lists:
 
 - `files`: each file that changes, with its whole new `text`, its `changes`, and the `malformed`
   lines that are still in it and need mending by hand.
@@ -75,6 +156,20 @@ among the hosts that mount a user's home. A fix has four lists:
   they're `running_on`. Usually some containers have to stop, or a file has to be mended by hand.
 - `left_out`: the files that get no fix until that's dealt with.
 - `unreported`: enrolled hosts that have never reported, and so weren't considered.
+
+The hosts that mount a user's home are **linked** if the user has a range on any of them, and links
+carry on from host to host. A blocked user leaves out that kind of file on their hosts, and on all
+that are linked to those. Other hosts still get their fix.
+
+Some ids are **reserved**. An id below `FIRST_FREE_ID` goes only to a user who already has it on
+that host, so one host's `ann:0:65536` can't spread. An id that a container owns outside every range
+on its host goes only to a user who has it on another host, and only if both mount their home.
+
+A line for a single id below `FIRST_FREE_ID`, such as `ann:1000:1`, names a **login id**. A fix
+never takes that id from its user on that host, unless they're retired. Nor does it give the id to
+them on another host, so where a host that mounts their home lacks it, they're blocked. Someone is
+also blocked if two users have the same login id, or another's range can't get clear of one. The
+`reason` names the id, and `GET /conflicts?user=NAME` shows the files to mend by hand.
 
 A file is **in doubt** when it has a malformed line, whatever that says, and a container on its host
 owns an id of that kind outside every well-formed range in the file. A fix never changes such a
@@ -85,52 +180,24 @@ id. Mend the file by hand, and ask again once its agent has reported. Hosts that
 or a limit block already get no such entry, and a file in doubt that needs no change holds nothing
 up.
 
-That rule has a limit: a malformed line protects nothing while no container owns such an id. A fix
-may then give the ids that the line was meant to grant to someone else.
-
-A line for a single id below `FIRST_FREE_ID`, such as `ann:1000:1`, names a **login id**. A fix
-never takes that id from its user on that host, unless they're retired. Nor does it give the id to
-them on another host, so where a host that mounts their home lacks it, they're blocked. Someone is
-also blocked if two users have the same login id, or another's range can't get clear of one. The
-`reason` names the id, and `GET /conflicts?user=NAME` shows the files to mend by hand.
-
-A fix is only as fresh as the reports. Before you push a file, look at its `reported_at`, and check
-that the host's copy still has the hash `replaces_sha256`. A user whose range moves still has files
-on disk under the old ids, and their ownership is yours to change.
-
-With 1,000 hosts of 1,000 users, a fix took 4 s and 280 MB with a line wrong in each file, and 5 s
-and 650 to 850 MB with every line wrong. A request may use 2 GiB and a minute of CPU time. That's
-enough to list or export 4 million conflicts, with hosts named like `node0000.cluster.example.edu`
-and users like `user00000`. Longer names or details take more. If you get a 507, filter by host or
-by user. A filtered list needs memory only for its own conflicts and for reading the reports.
-
-## Locking out an administrator
-
-An administrator whom the settings added can remove anyone but themselves and those whom the
-settings added later. So if the first has left, or their password is stolen, add another. **A new
-`ADMIN_PASSWORD` alone does nothing,** and the old one still logs in.
-
-1. Restart with a new `ADMIN_PASSWORD`, and an `ADMIN_NAME` that no administrator has had.
-2. Log in with those, and find the old administrator's `id` in `GET /admins`.
-3. Send `DELETE /admins/ID`. Their sessions and password stop working at once, and a restart with
-   their settings doesn't bring them back.
-4. Look at `GET /admins` again, and remove anyone whom they shouldn't have added.
-5. Hosts' keys keep working. Replace any that they may have made or seen, by
-   `POST /hosts/NAME/key`, and remove any host that they shouldn't have enrolled.
-
-Do the same, with another name, whenever you need to.
-
 ## Retiring users
 
-When people leave, name each in a `retire`. The fix takes their ranges out of both files on every
-host, and everyone else gets the ranges that they would if those lines were already gone.
+When people leave, name each in a `retire`, as in `retire=bo&retire=cy`. The fix takes their ranges
+out of both files on every host, and everyone else gets the ranges that they would if those lines
+were already gone. Here Bo leaves the example's fleet.
 
-    curl -H "$admin" '127.0.0.1:8080/fix?retire=bo&retire=cy'
-
-    {"files": [{"host": "node1", "file": "subuid", "text": "ann:100000:65536\n", "changes": [
-       {"user": "bo", "line": 2, "from": {"start": 165536, "count": 65536}, "to": null},
-       {"user": "cy", "line": 3, "from": {"start": 231072, "count": 65536}, "to": null}], ...}],
-     "blocked": [], "left_out": [], "unreported": []}
+```sh
+admin "$url/fix?retire=bo" | jq -c '(.files[] | {host, text}, .changes[]), del(.files)'
+```
+```text
+{"host":"node1","text":"ann:100000:65536\n"}
+{"user":"bo","line":2,"from":{"start":165536,"count":65536},"to":null}
+{"host":"node2","text":"ann:100000:65536\n"}
+{"user":"bo","line":2,"from":{"start":165536,"count":65536},"to":null}
+{"host":"node3","text":"ann:100000:65536\n"}
+{"user":"bo","line":1,"from":{"start":165536,"count":65536},"to":null}
+{"blocked":[],"left_out":[],"unreported":[]}
+```
 
 **A later fix may give the freed ids to someone else, so any files on disk under them are yours to
 remove first.** Do that before you push, since this fix too may give them to a range that has to
@@ -148,34 +215,36 @@ move. Each change's `from` says which ids they are.
   look at `unreported`: if one host that mounts their home still has a line, a later fix without
   `retire` gives the range back on the others.
 
-With 1,000 hosts of 1,000 users, retiring one took as long as a plain fix. Retiring them all took
-2 s and 440 to 760 MB, or 4 s and 1.3 GB with each of them blocked on every host.
-
 ## Draining
 
 One container on a rebuilt host can make a fix rewrite every other host, or block it. A drain says
-which containers to stop first, and what you'd gain. Say that a, b and c mount four users' homes, c
-was rebuilt with their ranges in reverse order, and Di has a container on it.
+which containers to stop first, and what you'd gain. Say that the example's node3 has its ranges
+swapped again, and this time Bo has a container on it.
 
 **1. Ask for a plan,** and keep the jobs that mustn't stop. A `host` alone keeps everyone's
 containers on it, a `user` alone keeps theirs everywhere, and both keep that user's on that host. To
 keep nothing, send `{}`.
 
-    curl -H "$admin" 127.0.0.1:8080/drain --json '{
-      "keep": [{"host": "a"}, {"host": "c", "user": "bo"}]}'
-
-    {"stop": [{"host": "c", "user": "di", "file": "subuid", "id": 100999}],
-     "after": {"files": [{"host": "c", "file": "subuid", "changes": [...]}],
-               "blocked": [], "left_out": [], "unreported": []},
-     "totals": {"now": {"files": 3, "changes": 6, "left_out": 0},
-                "after": {"files": 1, "changes": 4, "left_out": 0}}}
+```sh
+report $key3 "$swapped" 100999
+admin $url/drain --json '{"keep": [{"host": "node1"}]}' |
+  jq -c '.stop, .totals, .after.files[].changes[]'
+```
+```text
+{"host":"node3","malformed":[]}
+[{"host":"node3","user":"bo","file":"subuid","id":100999}]
+{"now":{"files":0,"changes":0,"left_out":3},"after":{"files":1,"changes":2,"left_out":0}}
+{"user":"bo","line":1,"from":{"start":100000,"count":65536},"to":{"start":165536,"count":65536}}
+{"user":"ann","line":2,"from":{"start":165536,"count":65536},"to":{"start":100000,"count":65536}}
+```
 
 An entry that has neither field, or names a host with no report or a user with no range in any
 report, gets a 400. Its `field` says which entry, from `keep[0]` on.
 
 **2. See whether it's worth it.** `after` is the fix that you'd get once just those in `stop` have
-stopped, and `totals` compares it with today's. Here it changes one file in place of three. `stop`
-is empty if stopping everyone who isn't kept would gain nothing, and NOTES.md has the exact rules.
+stopped, and `totals` compares it with today's. Here today's fix leaves out all three hosts, and the
+later one mends node3. `stop` is empty if stopping everyone who isn't kept would gain nothing, and
+NOTES.md has the exact rules.
 
 **3. Stop all of each listed user's containers on that host.** To help you find them, `id` is one
 that they own in a range that's in the way: a uid if `file` is subuid, and otherwise a gid.
@@ -189,127 +258,129 @@ take ids from running containers. Start the containers again only after the push
 A drain has these limits:
 - The list isn't always the shortest. It has everyone who's in the way of the fix that there would
   be with all but the kept containers stopped, and stopping fewer might do as well.
-- `after` needn't be that fix, and now and then it's no better than today's. So read `totals`.
+- `after` needn't be that fix, and now and then it's no better than today's, or even larger. So read
+  `totals`.
+- Stopping a user on a host is taken to free every owned id in their ranges there, in both files,
+  unless it's also in a kept user's range.
 - An id in two users' ranges may be either's, since agents don't say whose a container is. Unless
   one of them is kept, a drain takes it to be freed when either stops. If it's the other's, it stays
   owned, and the fix won't be the one in `after`. So check whose container has `id` before you stop
   it.
 - An id outside every range stays owned, so no drain ends a file's doubt.
 
-A drain works out three fixes. With 1,000 hosts of 1,000 users, it took 7 s and 280 MB with one host
-rebuilt, and 11 to 14 s and up to 930 MB with every line wrong. With every user blocked on every
-host, and each of those kept by name, it took 15 s and 1.7 GB.
+## Locking out an administrator
+
+An administrator whom the settings added can remove anyone but themselves and those whom the
+settings added later. So if the first has left, or their password is stolen, add another. **A new
+`ADMIN_PASSWORD` alone does nothing,** and the old one still logs in.
+
+1. Restart with a new `ADMIN_PASSWORD`, and an `ADMIN_NAME` that no administrator has had.
+2. Log in with those, and find the old administrator's `id` in `GET /admins`.
+3. Send `DELETE /admins/ID`. Their sessions and password stop working at once, and a restart with
+   their settings doesn't bring them back.
+4. Look at `GET /admins` again, and remove anyone whom they shouldn't have added.
+5. Hosts' keys keep working. Replace any that they may have made or seen, by
+   `POST /hosts/NAME/key`, and remove any host that they shouldn't have enrolled.
+
+Do the same, with another name, whenever you need to.
+
+## Limits
+
+- **A fix is only as fresh as the reports,** so look at each file's `reported_at` before you push.
+  The stored report counts, however old it is, until it's replaced or its host is removed.
+- **A refused report leaves the old one in force.** A report is JSON, so even one byte in a comment
+  that isn't UTF-8 gets a 400. A fix then knows nothing of a container that has started since.
+- **A byte-order mark is part of the first line's name.** The line isn't malformed, but it's another
+  user's. So the real user may be listed as `missing`, and retiring them leaves the line.
+- **One host's running container or extra line can reshape a shared user everywhere.** An agent is
+  believed about its files, volumes and containers, so it can also block every host that it says it
+  shares a home with.
+- **A range may get another user's old ids,** and with them any files on disk under those ids. So
+  change ownership before the push.
+- **A malformed line grants no range,** even if it only ends in CR or a space, which some tools
+  accept. Unless its file is in doubt, a fix may give the ids that it was meant to grant to someone
+  else.
+- **A request may use 2 GiB and a minute of CPU time.** Past 2 GiB the reply is a 507, and no host
+  gets a fix, even one that's linked to no other. That happened with 5,000 users missing from 999
+  hosts.
+- **About 4 million conflicts can be listed or exported,** with hosts named like
+  `node0000.cluster.example.edu` and users like `user00000`. Longer names or details take more
+  memory. If you get a 507, filter by host or by user. A filtered list needs memory only for its own
+  conflicts and for reading the reports.
+
+These times are for 1,000 hosts of 1,000 users. A drain takes longer because it works out three
+fixes.
+
+| Request | Fleet | Time | Memory |
+|-|-|-|-|
+| A fix | A line is wrong in each file | 4 s | 280 MB |
+| A fix | Every line is wrong | 5 s | 650 to 850 MB |
+| Retiring one user | Any | As for a plain fix | |
+| Retiring everyone | Nobody is blocked | 2 s | 440 to 760 MB |
+| Retiring everyone | Each is blocked on every host | 4 s | 1.3 GB |
+| A drain | One host was rebuilt | 7 s | 280 MB |
+| A drain | Every line is wrong | 11 to 14 s | Up to 930 MB |
+| A drain | Each user is blocked on every host, and kept there by name | 15 s | 1.7 GB |
+
+One very large range can make it much slower. With LXD's `root:1000000:1000000000` in use on one of
+1,000 hosts that all disagree, a fix took 33 s and a drain 75 s.
 
 ## What's proved and what's tested
 
-These limits apply to everything below:
-- The rules are about the hosts as they last reported. They say nothing of a host that has never
-  reported, or of a container that has started since.
-- A range is a well-formed line. A malformed one grants nothing here, even if a host's tools accept
-  it.
-- The proofs cover calls that return, and take the store's word for what it holds. They stop before
-  a reply is paged, or written as JSON or CSV.
-
-**Proved** about files and conflicts:
-- Parsing a file and writing it back gives the same text.
-- A line is read as a range just when it's exactly `name:start:count`, and is passed over just when
-  it's blank or a comment. Every other line is malformed. The reason given is only tested.
-- The fleet that's checked is just the stored reports and recorded homes, with each host's `uids`
-  beside its subuid, and its `gids` beside its subgid.
-- Each malformed line is among the conflicts, with its host, file, number and text, unless you
-  filter by user or by another host.
-- A file's `malformed` list has just its malformed lines. That a report's reply and a fix each make
-  it from the right file is only tested.
-- A file is found to be in doubt just when it is, with its first malformed line and the lowest id
-  that's owned outside its ranges.
-
-**Checked on every fix.** The code that chooses the ranges isn't proved. Its answer is checked
-against these rules, and if it breaks one, the request gets a 500. It's proved that the checks are
-right, and that no fix skips them. In each file that isn't left out:
+**These rules are checked on every fix.** The code that chooses the ranges isn't proved, so its
+answer is checked, and one that breaks a rule gets a 500. It's proved that the checks are right,
+that no fix skips them, and that each host is sent the `text` that passed, unless it has that text
+already or is left out. So once you've pushed every file, these hold in each that isn't left out:
 - No two ranges overlap.
 - A user has the same starts and counts on every host that mounts their home.
-- If a container owns ids in a user's range, the user still has one range with all of those ids,
-  and it's no smaller. If it replaces several in use, it has as many ids as they had between them.
-- A user who had a range keeps at least one, though an idle one may move or shrink. The exception is
-  a retired user, who has none. So a file where a retired user's range is in use is left out.
-- An id below `FIRST_FREE_ID` goes only to a user who has it on that host.
-- A user still has each of their login ids, unless they're retired. It may be in a longer range.
-- An id that a container owns goes only to a user who has it on that host, or on another if both
-  mount their home.
+- A range in use may slide, but its user keeps one range with every id that's owned in it, and with
+  at least as many ids. One that replaces several in use has as many as they had between them.
+- A retired user has no range. Anyone else who had a range keeps one, though an idle one may move or
+  shrink, and keeps their login ids, though those may be in a longer range.
+- An id below `FIRST_FREE_ID` goes only to a user who has it on that host. One that a container owns
+  goes only to a user who has it there, or on another host if both mount their home.
 - Malformed lines, comments and blank lines are all still there, in order.
-- There are no more lines than a report may have. Nothing checks the size in bytes.
+- The file has no more lines than a report may. Nothing checks its size in bytes, so a host that's
+  near 8 MiB may get a 413 after the push.
 
-The files that are left out keep their conflicts, and any retired user's ranges. For those, it's
-checked that:
-- They're just on the hosts where someone is blocked, and those that shared homes link to them. A
-  retired user's home links hosts only if a file that's left out has their line.
-- Each has an overlap, a mismatch, a missing range or a retired user's line, or is linked to one
-  that does. So where there's none of those, nobody is blocked. Where there is one, a fix that gave
-  up too soon or blamed the wrong user would pass, and only tests guard against that.
+Files that are left out keep their conflicts, and any retired user's ranges. It's checked that they
+are on just the hosts where someone is blocked and those linked to them, and that each such set has
+an overlap, a mismatch, a missing range or a retired user's line. A retired user's home links hosts
+only if a file that's left out has their line. A fix that gave up too soon or blamed the wrong user
+would still pass.
 
-**Proved** about the fix that's sent:
-- Each host is sent the text that passed those checks, or has that text already, or is listed in
-  `left_out` and sent nothing. So once you've pushed every file, the rules above hold outside
-  `left_out`. That's about a file's `text`, and its `changes` are only tested.
-- No fix changes a file in doubt.
-- Each user who's blocked is listed in `blocked`.
-- Asking for a fix saves nothing, with or without `retire`.
+**These rules are proved:**
+- Parsing a file and writing it back gives the same text. A line is a range just when it's exactly
+  `name:start:count`, and any other that isn't blank or a comment is malformed.
+- Each malformed line is among the conflicts, with its host, file, number and text, unless you
+  filter by user or by another host.
+- No fix changes a file in doubt, and each user who's blocked is listed in `blocked`.
+- Asking for a fix or a drain saves nothing.
+- A drain never lists a user on a host where you kept them. Its `after` is the fix that there would
+  be if just the ids in the listed users' ranges were freed, less those in a kept user's range.
+- Every route but `POST /login` and `GET /healthz` is declared to need a session or a key.
+- No route removes a host and leaves its report, or replaces a report with one that was collected
+  earlier, within ten minutes of the stored one's `reported_at`.
+- No route adds an administrator with a name and password, or makes a key, without calling the
+  library's check of a password, which may let off only a session that's under ten minutes old.
 
-**Proved** about a drain:
-- `stop` never lists a user on a host where you kept them.
-- `after` is what `GET /fix` would give if the ids in the listed users' ranges on their hosts were
-  freed, and no others. An id that's also in a kept user's range there isn't counted as freed.
-- Given the file that a drain aims at for a host, it lists just the users who have a range in use
-  that the file would shrink or take an owned id from. Choosing the hosts and those files is only
-  tested, so it isn't proved that a drain finds a better fix where there is one.
-- A drain saves nothing.
+The store also checks at every change that only a host's own key writes its report.
 
-**Proved** about the routes:
-- Each one but `POST /login` and `GET /healthz` is declared to need a session or a key. Which of
-  those it takes is only tested.
-- None removes a host and leaves its report.
-- None replaces a report with one whose `collected_at` is earlier, within ten minutes of the stored
-  one's `reported_at`. That `reported_at` is when it arrived, and that the other reports are
-  accepted, is only tested.
-- None adds an administrator with a name and password, or makes a key, without first calling the
-  library's check of the caller's own password, which may let off only a session under ten minutes
-  old. That the check gets the right caller and password, and refuses as it should, is only tested.
+All of that is about the hosts as they last reported, and about well-formed lines. It says nothing
+of a host that has never reported, or of a container that has started since. The proofs cover calls
+that return, take the store's word for what it holds, and stop before a reply is paged or written as
+JSON or CSV.
 
-**Checked by the store at every change:** only a host's own key writes its report.
-
-**Only tested:**
-- Finding overlaps, mismatches and missing ranges, and which hosts are blamed. That's compared with
-  a slow model on random fleets.
-- That a filter gives just its part of the whole list, and takes no memory for the rest.
-- That fixes pass the checks, end every conflict but malformed lines, give no range to a user who
-  has none, and change nothing when they're asked for again. That a file's `changes` turn its old
-  text into the new. That with one line for each user, or no containers, login ids and running
-  containers block a fix only if a full search finds none. That a `reason` names a login id if the
-  containers alone would have fitted. These also run on random fleets.
-- That if the login ids and the ranges in use can all stay where they are, once they're joined as
-  NOTES.md says, they block nobody, and those whose hosts agree don't change. That an idle user
-  who's alone on their hosts keeps the ranges that most of them agree on, unless those have a
-  reserved id. These run on random fleets too, with several lines for a user and no file in doubt.
-- That a file in doubt holds back only a fix that would change it, only on the hosts linked to it,
-  and with one entry in `blocked`. That's compared, on random fleets, with the fix that they'd get
-  if their malformed lines were comments.
-- That when users are retired, everyone else gets the ranges that they would with those lines gone,
-  that no more files are left out than NOTES.md says, and that the next fix gives no range back
-  where one was pushed. These run on random fleets.
-- Which names in `retire` are refused, and that the rest are the users that the fix retires.
-- Which parameters are refused.
-- That one host's flood of ranges doesn't keep hosts that aren't linked to it from their fix.
-- Which range a user gets, and a fix's `reason`, `running_on`, `reported_at`, `replaces_sha256` and
-  `unreported`.
-- Where a drain's stops are worthwhile, their order, `file` and `id`, and today's totals. That's
-  compared with a slow model on random fleets.
-- That once the listed users have stopped and their hosts have reported, `GET /fix` gives what
-  `after` and its totals promised. That runs through the routes, on random fleets.
-- Which entries in `keep` are refused, and that a drain's reply has no file to push.
-- That a report is stored as it was sent, that the routes pass the stored data and `FIRST_FREE_ID`
-  to the proved functions, and that their answers reach the JSON and the CSV.
-- Who may remove whom, and that a removed administrator stays locked out. That runs on random
-  series of restarts and removals.
-- Who may call each route, and that no reply to an agent or a stranger depends on another host's
-  report or on the homes.
-- That an acknowledged report survives crashes and disk faults.
+**These are only tested,** many of them on random fleets and against slow models:
+- Finding overlaps, mismatches and missing ranges, filtering them, and why a line is malformed.
+- That a fix passes the checks, which ranges it chooses, and whom it blocks.
+- A fix's `changes`, `reason`, `running_on`, `reported_at`, `replaces_sha256` and `unreported`, and
+  that each `malformed` list is made from the right file.
+- That a drain finds a better fix, which stops it lists, its totals, and that `GET /fix` then gives
+  what it promised.
+- Which requests are refused, and that the routes pass the right data and settings to the proved
+  code and send its answers on.
+- Who may call each route, that the password check gets the right password and refuses a wrong one,
+  who may remove whom, and that an agent or a stranger learns nothing about other hosts or homes.
+- That a report is stored as it was sent, with the time that it arrived, and survives crashes and
+  disk faults once it's acknowledged.
