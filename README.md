@@ -210,6 +210,8 @@ move. Each change's `from` says which ids they are.
   blocked while a container owns an id in their range, or their line is in a file in doubt. Stop the
   container or mend the file, and ask again once the host has reported. A drain doesn't know whom
   you're retiring, so go by `running_on`.
+- If a file that's left out has one of their lines, every host that mounts their home is left out
+  too, so that those hosts don't come to disagree. Otherwise their home links no hosts.
 - Their malformed lines stay, and are yours to delete.
 - Nothing is remembered, and their home stays recorded until you delete it. So push every file, and
   look at `unreported`: if one host that mounts their home still has a line, a later fix without
@@ -345,9 +347,8 @@ already or is left out. So once you've pushed every file, these hold in each tha
 
 Files that are left out keep their conflicts, and any retired user's ranges. It's checked that they
 are on just the hosts where someone is blocked and those linked to them, and that each such set has
-an overlap, a mismatch, a missing range or a retired user's line. A retired user's home links hosts
-only if a file that's left out has their line. A fix that gave up too soon or blamed the wrong user
-would still pass.
+an overlap, a mismatch, a missing range or a retired user's line. A fix that gave up too soon or
+blamed the wrong user would still pass.
 
 **These rules are proved:**
 - Parsing a file and writing it back gives the same text. A line is a range just when it's exactly
