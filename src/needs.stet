@@ -4,13 +4,13 @@ import ./fleet { Account, Fleet, Host, link_hosts }
 import ./ranges { Id }
 import ./reserved { Reserved }
 
-// A user whose lines are to go. `block` has all their ranges, which are on the hosts in `lines_on`.
+// A user whose lines are to go. `block` has all their ranges, and `lines_on` each line's host.
 pub data Retiree { block: Block, lines_on: List<Size> }
 
 fn Retiree.of(account: Account, hosts: [Host]) -> Retiree {
   Retiree {
     block: blocks.given_up_by(account, hosts),
-    lines_on: account.holdings.chunks_by(holding => holding.host).map(run => run[0].host),
+    lines_on: account.holdings.map(holding => holding.host),
   }
 }
 
